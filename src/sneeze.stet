@@ -1,0 +1,111 @@
+// One building sneeze, and the three ways to shift it. Times are in ticks from now.
+import ./hall { Loudness }
+
+// No postponement may make a sneeze larger than this.
+pub const size_limit = 96
+
+// The point of no return comes this long before the sneeze.
+pub const windup = 4
+
+// A glance always leaves at least this long to see the point of no return coming.
+pub const least_notice = 2
+
+// One pinch has to follow another by at least this long.
+pub const pinch_rest = 5
+
+// A sneeze is never further off than this, so the skyline always has room for it.
+pub const horizon = 70
+
+pub type FirstSize = Int where 40 <= it <= 50
+pub type Fuse = Int where 14 <= it <= 22
+
+pub table Move | shift: Int | growth: Int {
+  pinch        | 10         | 8
+  breathe      | 3          | 4
+  glance       | -2         | 0
+}
+
+pub type Refusal = past_no_return | too_large | still_pinching | too_close
+
+pub type Sneeze {
+  pub readonly first_size: FirstSize,
+  pub readonly size: Loudness,
+  pub readonly due_in: Size,
+  pub readonly pinches: Size = 0,
+  pub readonly breaths: Size = 0,
+  pub readonly pinch_wait: Size = 0,
+}
+  // The amounts are written out, so that a slip in Move's table can't change this rule too.
+  claim @size == @first_size + 8 * @pinches + 4 * @breaths
+  claim @due_in <= horizon
+  // This is why. Breaths reach furthest at once, since a pinch has to wait for the last one.
+  claim @pinch_wait <= pinch_rest
+  claim 4 * (@due_in - @pinch_wait) + 3 * (size_limit - @size) <= 4 * (horizon - pinch_rest)
+
+pub fn Sneeze.new(first_size: FirstSize, fuse: Fuse) -> Sneeze {
+  claim result.size == first_size and result.due_in == fuse
+  claim result.no_return_in() >= 10
+
+  Sneeze { first_size, size: first_size, due_in: fuse }
+}
+
+// This is 0 on the tick that the point of no return arrives, and negative after it.
+pub fn Sneeze.no_return_in(self) -> Int { @due_in - windup }
+
+pub fn Sneeze.is_unstoppable(self) -> Bool { @no_return_in() <= 0 }
+
+// Says why a move wouldn't work now.
+pub fn Sneeze.refusal(self, move: Move) -> Refusal? {
+  if @is_unstoppable() { return :past_no_return }
+  if @size + move.growth > size_limit { return :too_large }
+  if move is :pinch and @pinch_wait > 0 { return :still_pinching }
+  if @no_return_in() + move.shift < least_notice { return :too_close }
+  none
+}
+
+// Makes the move, or else says why not.
+pub fn Sneeze.attempt(edit self, move: Move) -> Refusal? {
+  claim result == (old self).refusal(move)
+  claim if result is none {
+    @due_in == old @due_in + move.shift and @size == old @size + move.growth
+  } else {
+    self == old self
+  }
+
+  claim @first_size == old @first_size
+
+  // No postponement is free, and nothing else changes the size.
+  claim (@due_in > old @due_in) == (@size > old @size) and @size >= old @size
+
+  // Past the point of no return nothing works, and no move brings that point on.
+  claim if old @due_in <= windup { self == old self }
+  claim if self != old self { @due_in - windup >= least_notice }
+
+  // Until then, a sneeze with room to grow can always be put off.
+  claim if move is :breathe and old @due_in > windup and old @size + 4 <= size_limit {
+    result is none
+  }
+
+  if @refusal(move) is some(reason) { return reason }
+  @due_in += move.shift
+  @size += move.growth
+  match move {
+    :pinch => {
+      @pinches += 1
+      @pinch_wait = pinch_rest
+    }
+    :breathe => @breaths += 1
+    :glance => {}
+  }
+
+  none
+}
+
+// Lets one tick pass.
+pub fn Sneeze.build(edit self) {
+  require @due_in > 0
+  claim @due_in == old @due_in - 1 and @size == old @size
+
+  @due_in -= 1
+  if @pinch_wait > 0 { @pinch_wait -= 1 }
+}
