@@ -1,0 +1,67 @@
+// The evening's music: what's playing on each tick, and how loudly.
+import random { Rng }
+import ./hall { Loudness }
+
+pub type Source = strings | horns | timpani | cymbals | coughing | applause
+
+// Each movement is harder than the last. Its peaks last for fewer ticks, and its tickles have
+// shorter fuses.
+pub table Movement | title: Str               | peak_ticks: u8 | shortest_fuse: u8 {
+  adagio           | "II. Adagio"             | 3              | 20
+  nocturne         | "III. Notturno"          | 2              | 17
+  finale           | "IV. Finale, pianissimo" | 1              | 14
+}
+
+pub data Note { movement: Movement, source: Source, loudness: Loudness }
+
+pub data Score { notes: List<Note> }
+
+// The applause goes on for as long as anyone needs it.
+const ovation = Note { movement: :finale, source: :applause, loudness: 90 }
+
+// Each movement has a phrase that ends with each of these, in any order.
+const phrase_endings: [Source; 4] = [:horns, :timpani, :cymbals, :cymbals]
+
+pub fn Score.note_at(self, tick: Size) -> Note {
+  if tick < @notes.size { @notes[tick] } else { ovation }
+}
+
+pub fn compose(edit rng: Rng) -> Score {
+  var score = Score { notes: [] }
+  for movement in Movement.all {
+    var endings = phrase_endings
+    rng.shuffle(edit endings)
+    for ending in endings { score.add_phrase(edit rng, movement, ending) }
+
+    // The strings die away, and then the audience may cough or clap.
+    score.add(movement, :strings, [22, 20, 24, 20, 16, 18, 14, 12, 10, 8, 6, 4, 2, 0, 0, 0, 0])
+    if movement is not :finale {
+      score.add(movement, :coughing, [20, 44, 60, 60, 52, 36, 16, 4])
+    }
+  }
+
+  score
+}
+
+// A phrase is a long quiet stretch and then a peak. The swell in its middle may hide a sneeze
+// that's still small, and the peak is loud enough for one that's been pinched all the way there.
+fn Score.add_phrase(edit self, edit rng: Rng, movement: Movement, ending: Source) {
+  quiet_ticks = rng.between(28, 42)
+  swell_at = quiet_ticks / 2 + rng.between(-4, 4)
+  swell = rng.between(32, 50)
+  var murmur = 14
+  for tick in 0..quiet_ticks {
+    murmur = (murmur + rng.between(-3, 3)).clamp(6, 22)
+    from_swell = (tick - swell_at).abs()
+    @add(movement, :strings, [max(murmur, swell - from_swell * from_swell)])
+  }
+
+  peak = if ending is :cymbals { rng.between(90, 96) } else { 40 + quiet_ticks }
+  if ending is :horns { @add(movement, ending, [peak / 2, peak * 3 / 4]) }
+  @add(movement, ending, List.filled(Int(movement.peak_ticks), peak))
+  @add(movement, ending, [peak / 2, peak / 3])
+}
+
+fn Score.add(edit self, movement: Movement, source: Source, levels: [Int]) {
+  for loudness in levels { @notes.push(Note { movement, source, loudness }) }
+}
