@@ -1,0 +1,103 @@
+// The concert as it goes by, tick by tick, and the record of its sneezes.
+import random { Rng }
+import ./hall { Loudness, Neighbor }
+import ./score { Note, Score }
+import ./sneeze { Move, Refusal, Sneeze }
+
+// The nose is calm for this long at the start, and for at least this long after each sneeze.
+const shortest_calm = 10
+const longest_calm = 20
+
+// The evening goes on this far into the applause, and at least this long after the last sneeze.
+const curtain_ticks = 10
+
+// A sneeze that has come out, and who turned around.
+pub data Landing { tick: Size, size: Loudness, note: Note, turned: List<Neighbor> }
+
+pub type Evening {
+  pub readonly score: Score,
+  pub readonly now: Size = 0,
+  pub readonly building: Sneeze? = none,
+  pub readonly landings: List<Landing> = [],
+  calm_left: Size = shortest_calm,
+  rng: Rng,
+}
+  // A sneeze is still to come for as long as it's building.
+  claim if @building is some(coming) { coming.due_in > 0 }
+
+  // Each sneeze was judged by the music on its own tick.
+  claim every landing in @landings {
+    landing.tick <= @now
+      and landing.note == @score.note_at(landing.tick)
+      and landing.turned == hall.who_hears(landing.size, landing.note.loudness)
+  }
+
+pub fn Evening.new(seed: Int) -> Evening {
+  var rng = random.new(seed)
+  music = score.compose(edit rng)
+  Evening { score: music, rng }
+}
+
+// What will happen if the player does nothing more.
+pub fn Evening.forecast(self) -> Landing? {
+  coming = try @building
+  tick = @now + coming.due_in
+  note = @score.note_at(tick)
+  Landing { tick, size: coming.size, note, turned: hall.who_hears(coming.size, note.loudness) }
+}
+
+pub fn Evening.is_over(self) -> Bool {
+  claim if result { @building is none }
+
+  last_sneeze = @landings.last()?.tick else 0
+  @building is none and @now - curtain_ticks >= max(@score.notes.size, last_sneeze)
+}
+
+// Makes the move, or else says why not. With no tickle, there's nothing to move or refuse.
+pub fn Evening.attempt(edit self, move: Move) -> Refusal? {
+  claim @now == old @now and @landings == old @landings and @score == old @score
+  claim (@building is none) == (old @building is none)
+  claim if old @building is some(before) and @building is some(after) {
+    result == before.refusal(move)
+      and if result is none {
+        after.due_in == before.due_in + move.shift and after.size == before.size + move.growth
+      } else {
+        after == before
+      }
+  }
+
+  if edit @building is some(coming) { coming.attempt(move) } else { none }
+}
+
+pub fn Evening.advance(edit self) {
+  claim @now == old @now + 1 and @score == old @score
+
+  // The forecast stands until its tick, and then it's recorded, once.
+  claim if (old self).forecast() is some(expected) and expected.tick == @now {
+    @landings == old @landings + [expected] and @building is none
+  } else {
+    @landings == old @landings
+  }
+
+  claim if (old self).forecast() is some(expected) and expected.tick != @now {
+    @forecast() == expected
+  }
+
+  // A new tickle starts well short of its point of no return.
+  claim if old @building is none and @building is some(fresh) { fresh.no_return_in() >= 10 }
+
+  if @forecast() is some(landing) and landing.tick == @now + 1 {
+    @landings.push(landing)
+    @building = none
+    @calm_left = @rng.between(shortest_calm, longest_calm)
+  } else if edit @building is some(coming) {
+    coming.build()
+  } else if @calm_left > 1 {
+    @calm_left -= 1
+  } else if @now + 1 < @score.notes.size {
+    shortest = Int(@score.note_at(@now + 1).movement.shortest_fuse)
+    @building = Sneeze.new(@rng.between(40, 50), @rng.between(shortest, shortest + 2))
+  }
+
+  @now += 1
+}

@@ -1,0 +1,61 @@
+fn at_first_tickle(seed: Int) -> Evening {
+  var evening = Evening.new(seed)
+  while evening.building is none { evening.advance() }
+  evening
+}
+
+test "a sneeze that's left alone lands when its fuse runs out" {
+  var evening = at_first_tickle(1)
+  coming = evening.building else panic("no tickle")
+  expect evening.now == 10
+  for _ in 1..coming.due_in { evening.advance() }
+  expect evening.landings.is_empty()
+
+  evening.advance()
+  expect evening.building is none
+  expect evening.landings.map(landing => (landing.tick, landing.size))
+    == [(10 + coming.due_in, coming.size)]
+}
+
+test "a move does nothing while the nose is calm" {
+  var evening = Evening.new(1)
+  expect evening.attempt(each(Move.all)) is none and evening.building is none
+}
+
+test "a sneeze that's held past the last note lands in the applause before the evening ends" {
+  var evening = Evening.new(1)
+  evening.now = evening.score.notes.size - 1
+  evening.building = Sneeze.new(40, 22)
+  _ = evening.attempt(:pinch)
+  while not evening.is_over() { evening.advance() }
+  expect evening.landings.map(landing => (landing.note.source, landing.turned.size))
+    == [(:applause, 0)]
+}
+
+// The model keeps its own account of each sneeze, from the moves that were accepted. The steps are
+// repeated until the evening ends, with a tick after each round.
+test "every tickle comes out once, on time and at its exact size" (seed: Int, steps: List<Move?>) {
+  var evening = Evening.new(seed), expected = List<(Int, Int)>()
+  while not evening.is_over() {
+    for step in steps.first_items(12) + [none] {
+      if step is some(move) {
+        if evening.building is none or evening.attempt(move) is not none { continue }
+        (tick, size) = expected.pop() else panic("no tickle")
+        expected.push(match move {
+          :pinch => (tick + 10, size + 8)
+          :breathe => (tick + 3, size + 4)
+          :glance => (tick - 2, size)
+        })
+      } else {
+        was_calm = evening.building is none
+        evening.advance()
+        if was_calm and evening.building is some(fresh) {
+          expected.push((evening.now + fresh.due_in, fresh.size))
+        }
+      }
+    }
+  }
+
+  expect expected.size >= 4
+  expect evening.landings.map(landing => (Int(landing.tick), Int(landing.size))) == expected
+}
