@@ -96,7 +96,8 @@ pub fn Evening.advance(edit self) {
     @calm_left -= 1
   } else if @now + 1 < @score.notes.size {
     shortest = Int(@score.note_at(@now + 1).movement.shortest_fuse)
-    @building = Sneeze.new(@rng.between(40, 50), @rng.between(shortest, shortest + 2))
+    size = @rng.between(sneeze.smallest_first_size, sneeze.largest_first_size)
+    @building = Sneeze.new(size, @rng.between(shortest, shortest + 2))
   }
 
   @now += 1

@@ -1,3 +1,5 @@
+import ./player
+
 fn at_first_tickle(seed: Int) -> Evening {
   var evening = Evening.new(seed)
   while evening.building is none { evening.advance() }
@@ -58,4 +60,47 @@ test "every tickle comes out once, on time and at its exact size" (seed: Int, st
 
   expect expected.size >= 4
   expect evening.landings.map(landing => (Int(landing.tick), Int(landing.size))) == expected
+}
+
+test "the largest tickle can be hidden, whichever tick it starts on" (seed: Int) {
+  music = Evening.new(seed).score
+  var hopeless = List<(Int, Int)>()
+  for start, note in music.notes {
+    shortest = Int(note.movement.shortest_fuse)
+    for fuse in shortest..=shortest + 2 {
+      if player.plan(music, start, Sneeze.new(50, fuse)) is none { hopeless.push((start, fuse)) }
+    }
+  }
+
+  expect hopeless == []
+}
+
+test "a good player gets through the evening unheard" (seed: Int) {
+  var evening = Evening.new(seed)
+  while not evening.is_over() {
+    if evening.building is some(coming) {
+      keys = player.plan(evening.score, evening.now, coming) else panic("no way to hide it")
+      for key in keys {
+        if key is some(move) { expect evening.attempt(move) is none }
+        evening.advance()
+      }
+    }
+
+    while evening.building is not none { evening.advance() }
+    evening.advance()
+  }
+
+  expect evening.landings.size >= 7 and evening.landings.all(landing => landing.turned.is_empty())
+}
+
+test "a player who does nothing is heard more often than not" {
+  var heard = 0, total = 0
+  for seed in 0..20 {
+    var evening = Evening.new(seed)
+    while not evening.is_over() { evening.advance() }
+    heard += evening.landings.count(landing => not landing.turned.is_empty())
+    total += evening.landings.size
+  }
+
+  expect heard * 3 > total * 2
 }

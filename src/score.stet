@@ -1,6 +1,7 @@
 // The evening's music: what's playing on each tick, and how loudly.
 import random { Rng }
 import ./hall { Loudness }
+import ./sneeze { Move }
 
 pub type Source = strings | horns | timpani | cymbals | coughing | applause
 
@@ -56,10 +57,21 @@ fn Score.add_phrase(edit self, edit rng: Rng, movement: Movement, ending: Source
     @add(movement, :strings, [max(murmur, swell - from_swell * from_swell)])
   }
 
-  peak = if ending is :cymbals { rng.between(90, 96) } else { 40 + quiet_ticks }
+  peak = if ending is :cymbals { rng.between(90, 96) } else { fair_peak(movement, quiet_ticks) }
   if ending is :horns { @add(movement, ending, [peak / 2, peak * 3 / 4]) }
   @add(movement, ending, List.filled(Int(movement.peak_ticks), peak))
   @add(movement, ending, [peak / 2, peak / 3])
+}
+
+// Enough to hide the largest tickle, if it has just missed the last peak and is pinched from there.
+fn fair_peak(movement: Movement, quiet_ticks: Int) -> Int {
+  // The 2 is for the ticks that lead into a peak and out of it.
+  pinches = (quiet_ticks + 2).ceil_div(Move.pinch.shift)
+
+  // Pinches and glances move a sneeze by even amounts, so a one-tick peak may take a breath too.
+  breaths = if movement.peak_ticks == 1 { 1 } else { 0 }
+  growth = pinches * Move.pinch.growth + breaths * Move.breathe.growth
+  hall.cover_needed(sneeze.largest_first_size + growth)
 }
 
 fn Score.add(edit self, movement: Movement, source: Source, levels: [Int]) {

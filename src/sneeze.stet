@@ -16,7 +16,10 @@ pub const pinch_rest = 5
 // A sneeze is never further off than this, so the skyline always has room for it.
 pub const horizon = 70
 
-pub type FirstSize = Int where 40 <= it <= 50
+pub const smallest_first_size = 40
+pub const largest_first_size = 50
+
+pub type FirstSize = Int where smallest_first_size <= it <= largest_first_size
 pub type Fuse = Int where 14 <= it <= 22
 
 pub table Move | shift: Int | growth: Int {
