@@ -4,6 +4,7 @@ import extra/tui { Frame, Key }
 import ./app { App }
 import ./nose
 import ./paint
+import ./skyline
 import ./sneeze { Move }
 
 const move_keys: [(Key, Move); 9] = [
@@ -90,6 +91,7 @@ fn draw_foyer(edit stage: Frame) {
 
 fn draw_concert(edit stage: Frame, state: App) {
   draw_header(edit stage, state)
+  skyline.draw(edit stage, 1, state.evening)
   nose.draw_status(edit stage, 15, state.evening)
   nose.draw_keys(edit stage, 23, state.evening.building)
   if state.phase is :paused {

@@ -1,0 +1,105 @@
+// The music to come, with one column for each tick, and the sneeze's place in it.
+import extra/tui { Color, Frame, Style }
+import ./evening { Evening, Landing }
+import ./hall
+import ./paint
+import ./score { Source }
+import ./sneeze { Sneeze }
+
+// A cell has eight levels, so every loudness has its own height.
+const levels_per_row = 8
+const height = hall.max_loudness / levels_per_row
+const blocks: [Str; 9] = [" ", "▁", "▂", "▃", "▄", "▅", "▆", "▇", "█"]
+
+// The present is as far right as it can be with the furthest sneeze still in view.
+const now_column = paint.columns - 1 - sneeze.horizon
+
+// A peak is named where it first reaches this loudness.
+const quietest_label = 56
+
+pub table color_of(source: Source) -> Color {
+  :strings  => :blue
+  :horns    => :numbered(208)
+  :timpani  => :cyan
+  :cymbals  => :yellow
+  :coughing => :numbered(245)
+  :applause => :numbered(183)
+}
+
+// Draws a bar that stands on the row above `floor`.
+pub fn draw_bar(edit stage: Frame, column: Int, floor: Int, loudness: Int, style: Style) {
+  for step in 0..loudness.ceil_div(levels_per_row) {
+    block = blocks[min(loudness - step * levels_per_row, levels_per_row)]
+    stage.put(column, floor - 1 - step, block, style)
+  }
+}
+
+// The row that holds the top of a bar of this loudness.
+pub fn top_row(floor: Int, loudness: Int) -> Int { floor - loudness.ceil_div(levels_per_row) }
+
+// Takes `height` rows, with one above for labels and one below for the timeline.
+pub fn draw(edit stage: Frame, top: Int, tonight: Evening) {
+  floor = top + 1 + height
+  for row in top + 1..floor { stage.put(now_column, row, "│", paint.faint) }
+  if tonight.building is some(coming) {
+    // The music has to reach this line to hide the sneeze.
+    line = "╌".repeat(paint.columns - now_column - 1)
+    stage.put(now_column + 1, top_row(floor, hall.cover_needed(coming.size)), line, paint.faint)
+    for row in top + 1..floor {
+      stage.put(now_column + coming.no_return_in(), row, "┊", paint.warning)
+    }
+  }
+
+  draw_music(edit stage, floor, tonight)
+  stage.put(0, floor, "─".repeat(paint.columns), paint.faint)
+  stage.put(now_column, floor, "▲", paint.strong)
+  for landing in tonight.landings {
+    stage.put(column_of(landing.tick, tonight), floor, mark(landing), style_of(landing))
+  }
+
+  if (tonight.building, tonight.forecast()) is (some(coming), some(landing)) {
+    draw_sneeze(edit stage, floor, coming, landing)
+  }
+}
+
+fn column_of(tick: Int, tonight: Evening) -> Int { now_column + tick - tonight.now }
+
+fn mark(landing: Landing) -> Str {
+  if landing.turned.is_empty() { "✓" } else { "✗" }
+}
+
+fn style_of(landing: Landing) -> Style {
+  if landing.turned.is_empty() { paint.safe } else { paint.danger }
+}
+
+fn draw_music(edit stage: Frame, floor: Int, tonight: Evening) {
+  var labeled: Source? = none
+  for tick in max(tonight.now - now_column, 0)..tonight.now - now_column + paint.columns {
+    note = tonight.score.note_at(tick)
+    column = column_of(tick, tonight)
+    style = Style { color: color_of(note.source), dim: tick < tonight.now }
+    draw_bar(edit stage, column, floor, note.loudness, style)
+
+    if note.source is :strings {
+      labeled = none
+    } else if note.loudness >= quietest_label and labeled != note.source {
+      stage.put(column - 2, floor - height - 1, note.source.name, style)
+      labeled = note.source
+    }
+  }
+}
+
+fn draw_sneeze(edit stage: Frame, floor: Int, coming: Sneeze, landing: Landing) {
+  column = now_column + coming.due_in
+  style = style_of(landing)
+
+  // The sneeze is as tall as it's loud at the next seat. The music is drawn in front of it.
+  sneeze_top = top_row(floor, hall.cover_needed(coming.size))
+  music_top = top_row(floor, landing.note.loudness)
+  for row in sneeze_top..music_top { stage.put(column, row, "▒", style) }
+  draw_bar(edit stage, column, floor, landing.note.loudness, style)
+  stage.put(column, min(sneeze_top, music_top) - 1, "▼", style)
+
+  stage.put(column - sneeze.windup, floor, "┃" + "»".repeat(sneeze.windup - 1), paint.warning)
+  stage.put(column, floor, mark(landing), style)
+}
