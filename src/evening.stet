@@ -46,6 +46,10 @@ pub fn Evening.forecast(self) -> Landing? {
   Landing { tick, size: coming.size, note, turned: hall.who_hears(coming.size, note.loudness) }
 }
 
+pub fn Evening.times_turned(self, neighbor: Neighbor) -> Size {
+  @landings.count(landing => landing.turned.has(neighbor))
+}
+
 pub fn Evening.is_over(self) -> Bool {
   claim if result { @building is none }
 

@@ -2,6 +2,7 @@
 import extra/term_ui as ui
 import extra/tui { Frame, Key }
 import ./app { App }
+import ./audience
 import ./nose
 import ./paint
 import ./skyline
@@ -93,9 +94,12 @@ fn draw_concert(edit stage: Frame, state: App) {
   draw_header(edit stage, state)
   skyline.draw(edit stage, 1, state.evening)
   nose.draw_status(edit stage, 15, state.evening)
+  audience.draw(edit stage, 18, state.evening)
   nose.draw_keys(edit stage, 23, state.evening.building)
   if state.phase is :paused {
     paint.centered(edit stage, 22, "Paused. Space resumes, and Q leaves.", paint.strong)
+  } else if audience.fresh_landing(state.evening) is some(landing) {
+    audience.draw_reaction(edit stage, 22, landing)
   } else {
     nose.draw_comment(edit stage, 22, state)
   }
