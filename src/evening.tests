@@ -76,20 +76,7 @@ test "the largest tickle can be hidden, whichever tick it starts on" (seed: Int)
 }
 
 test "a good player gets through the evening unheard" (seed: Int) {
-  var evening = Evening.new(seed)
-  while not evening.is_over() {
-    if evening.building is some(coming) {
-      keys = player.plan(evening.score, evening.now, coming) else panic("no way to hide it")
-      for key in keys {
-        if key is some(move) { expect evening.attempt(move) is none }
-        evening.advance()
-      }
-    }
-
-    while evening.building is not none { evening.advance() }
-    evening.advance()
-  }
-
+  evening = player.play_well(seed)
   expect evening.landings.size >= 7 and evening.landings.all(landing => landing.turned.is_empty())
 }
 

@@ -1,5 +1,6 @@
 // A good player with human hands, for tests. They take a second to react to a tickle, and then
 // press at most one key on each tick.
+import ./evening { Evening }
 import ./hall
 import ./score { Score }
 import ./sneeze { Move, Sneeze }
@@ -8,6 +9,24 @@ const reaction_ticks = 5
 
 // What to press on each tick from now, if anything.
 pub type Plan = List<Move?>
+
+pub fn play_well(seed: Int) -> Evening {
+  var tonight = Evening.new(seed)
+  while not tonight.is_over() {
+    if tonight.building is some(coming) {
+      keys = plan(tonight.score, tonight.now, coming) else panic("no way to hide it")
+      for key in keys {
+        if key is some(move) { expect tonight.attempt(move) is none }
+        tonight.advance()
+      }
+    }
+
+    while tonight.building is not none { tonight.advance() }
+    tonight.advance()
+  }
+
+  tonight
+}
 
 // Finds a way to hide a sneeze, with as few pinches as it can.
 pub fn plan(music: Score, now: Size, coming: Sneeze) -> Plan? {

@@ -64,11 +64,12 @@ pub fn draw(edit stage: Frame, top: Int, tonight: Evening) {
 
 fn column_of(tick: Int, tonight: Evening) -> Int { now_column + tick - tonight.now }
 
-fn mark(landing: Landing) -> Str {
-  if landing.turned.is_empty() { "✓" } else { "✗" }
+pub fn mark(landing: Landing) -> Str {
+  if not landing.turned.is_empty() { return "✗" }
+  if landing.note.source is :cymbals { "★" } else { "✓" }
 }
 
-fn style_of(landing: Landing) -> Style {
+pub fn style_of(landing: Landing) -> Style {
   if landing.turned.is_empty() { paint.safe } else { paint.danger }
 }
 

@@ -37,7 +37,8 @@ test "the point of no return and the sneeze are always in view" (seed: Int, move
     timeline = picture(tonight)[13]
     column = 9 + landing.tick - tonight.now
     expect timeline[column - 4] == '┃'
-    expect timeline[column] == if landing.turned.is_empty() { '✓' } else { '✗' }
+    hidden_mark = if landing.note.source is :cymbals { '★' } else { '✓' }
+    expect timeline[column] == if landing.turned.is_empty() { hidden_mark } else { '✗' }
   }
 }
 

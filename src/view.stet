@@ -3,6 +3,7 @@ import extra/term_ui as ui
 import extra/tui { Frame, Key }
 import ./app { App }
 import ./audience
+import ./chart
 import ./nose
 import ./paint
 import ./skyline
@@ -76,7 +77,7 @@ fn draw(state: App) -> Frame {
   match state.phase {
     :foyer => draw_foyer(edit stage)
     :playing | :paused => draw_concert(edit stage, state)
-    :review => paint.centered(edit stage, 23, "Enter: another concert    Q: go home", paint.faint)
+    :review => draw_review(edit stage, state)
   }
 
   stage
@@ -103,6 +104,12 @@ fn draw_concert(edit stage: Frame, state: App) {
   } else {
     nose.draw_comment(edit stage, 22, state)
   }
+}
+
+fn draw_review(edit stage: Frame, state: App) {
+  chart.draw(edit stage, state.evening)
+  keys = "That was concert {state.seed}.   Enter: another concert   Q: go home"
+  paint.centered(edit stage, 23, keys, paint.faint)
 }
 
 fn draw_header(edit stage: Frame, state: App) {

@@ -1,0 +1,93 @@
+// The end of the evening: each sneeze against its music, and who turned around.
+import extra/tui { Frame, Style }
+import ./evening { Evening, Landing }
+import ./hall { Neighbor }
+import ./paint
+import ./score { Source }
+import ./skyline
+
+// The bars stand on this row, and have the columns from `left` on.
+const floor = 14
+const left = 7
+const widest_slot = 7
+
+// A neighbor's bar is scaled down if it would be longer than this.
+const longest_tally = 20
+
+pub fn draw(edit stage: Frame, tonight: Evening) {
+  landings = tonight.landings
+  hidden = landings.filter(landing => landing.turned.is_empty())
+  by_cymbals = hidden.count(landing => landing.note.source is :cymbals)
+  heard = landings.size - hidden.size
+  paint.centered(edit stage, 0, verdict(heard, landings.size), paint.strong)
+
+  summary = "{landings.size.with_noun("sneeze", "sneezes")}: {by_cymbals} hidden by cymbals, "
+    + "{hidden.size - by_cymbals} by other sounds, {heard} heard"
+  paint.centered(edit stage, 1, summary, paint.plain)
+
+  draw_sneezes(edit stage, landings)
+  draw_legend(edit stage, floor + 2)
+  draw_neighbors(edit stage, floor + 5, tonight)
+}
+
+fn verdict(heard: Int, total: Int) -> Str {
+  if heard == 0 { return "\"An evening of perfect stillness.\"" }
+  if heard * 4 <= total {
+    return "\"A fine performance, with a slight draft in the third row.\""
+  }
+
+  if heard * 3 <= total * 2 {
+    return "\"The woodwind seemed larger than the score calls for.\""
+  }
+
+  "\"A bold new concerto for nose and orchestra.\""
+}
+
+// Each sneeze has a bar for how loud it was at the next seat, beside one for the music.
+fn draw_sneezes(edit stage: Frame, landings: [Landing]) {
+  stage.put(1, skyline.top_row(floor, hall.max_loudness), "loud", paint.faint)
+  stage.put(1, floor - 1, "soft", paint.faint)
+  stage.put(left, floor, "─".repeat(paint.columns - left - 1), paint.faint)
+  stage.put(1, floor + 1, "heads", paint.faint)
+
+  for index, landing in landings {
+    slot = min((paint.columns - left) / landings.size, widest_slot)
+    bar_width = max((slot - 1) / 2, 1)
+    column = left + index * slot
+    style = skyline.style_of(landing)
+    for offset in 0..bar_width {
+      music = Style { color: skyline.color_of(landing.note.source) }
+      skyline.draw_bar(edit stage, column + offset, floor, hall.cover_needed(landing.size), style)
+      skyline.draw_bar(edit stage, column + bar_width + offset, floor, landing.note.loudness, music)
+    }
+
+    stage.put(column, floor, skyline.mark(landing), style)
+    if not landing.turned.is_empty() {
+      stage.put(column, floor + 1, "{landing.turned.size}", style)
+    }
+  }
+}
+
+fn draw_legend(edit stage: Frame, row: Int) {
+  stage.put(1, row, "Left bar: sneeze  ", paint.faint)
+  stage.append("★ hidden by cymbals  ✓ by other sounds  ", paint.safe)
+  stage.append("✗ heard", paint.danger)
+  stage.put(1, row + 1, "Right bar: music  ", paint.faint)
+  for source in Source.all {
+    stage.append("■{source} ", Style { color: skyline.color_of(source) })
+  }
+}
+
+fn draw_neighbors(edit stage: Frame, top: Int, tonight: Evening) {
+  full_scale = max(tonight.landings.size, longest_tally)
+  for index, neighbor in Neighbor.all {
+    times = tonight.times_turned(neighbor)
+    stage.put(1 + index / 4 * 40, top + index % 4, neighbor.title.pad_end(10), paint.plain)
+    if times == 0 {
+      stage.append("never turned", paint.faint)
+    } else {
+      stage.append("turned {"{times}".pad_start(2)} ", paint.plain)
+      stage.append("■".repeat((times * longest_tally).ceil_div(full_scale)), paint.danger)
+    }
+  }
+}
