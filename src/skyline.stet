@@ -84,7 +84,8 @@ fn draw_music(edit stage: Frame, floor: Int, tonight: Evening) {
     if note.source is :strings {
       labeled = none
     } else if note.loudness >= quietest_label and labeled != note.source {
-      stage.put(column - 2, floor - height - 1, note.source.name, style)
+      // The name goes before the peak, to leave room above it for the sneeze's marker.
+      stage.put(column - note.source.name.size - 1, floor - height - 1, note.source.name, style)
       labeled = note.source
     }
   }

@@ -49,3 +49,12 @@ test "a sneeze that's put off as far as it will go is still in view" {
   while tonight.attempt(:breathe) is none {}
   expect picture(tonight).any(row => row.has('▼')) and picture(tonight)[13].has('┃')
 }
+
+test "a sneeze that's under a peak doesn't cover its name" {
+  var tonight = Evening.new(7)
+  for _ in 0..10 { tonight.advance() }
+  for move in Move.all { _ = tonight.attempt(move) }
+  var stage = Frame.new((80, 14))
+  draw(edit stage, 0, tonight)
+  expect stage.text().lines()[0].words().first() == "cymbals" and picture(tonight)[0].has('▼')
+}
