@@ -45,7 +45,7 @@ test "every tickle comes out once, on time and at its exact size" (seed: Int, st
         (tick, size) = expected.pop() else panic("no tickle")
         expected.push(match move {
           :pinch => (tick + 10, size + 8)
-          :breathe => (tick + 3, size + 4)
+          :breathe => (tick + 3, size + 6)
           :glance => (tick - 2, size)
         })
       } else {
@@ -90,4 +90,22 @@ test "a player who does nothing is heard more often than not" {
   }
 
   expect heard * 3 > total * 2
+}
+
+test "breathing alone isn't enough for a perfect evening" {
+  var perfect = 0
+  for seed in 0..40 {
+    var evening = Evening.new(seed)
+    while not evening.is_over() {
+      if evening.forecast() is some(landing) and not landing.turned.is_empty() {
+        _ = evening.attempt(:breathe)
+      }
+
+      evening.advance()
+    }
+
+    if evening.landings.all(landing => landing.turned.is_empty()) { perfect += 1 }
+  }
+
+  expect perfect <= 4
 }

@@ -33,7 +33,7 @@ pub fn plan(music: Score, now: Size, coming: Sneeze) -> Plan? {
   for pinches in 0..=7 {
     for breaths in 0..=2 {
       for glances in 0..=6 {
-        size = hall.Loudness.of(coming.size + 8 * pinches + 4 * breaths) else continue
+        size = hall.Loudness.of(coming.size + 8 * pinches + 6 * breaths) else continue
         tick = now + coming.due_in + 10 * pinches + 3 * breaths - 2 * glances
         if not hall.who_hears(size, music.note_at(tick).loudness).is_empty() { continue }
 

@@ -24,7 +24,7 @@ pub type Fuse = Int where 14 <= it <= 22
 
 pub table Move | shift: Int | growth: Int {
   pinch        | 10         | 8
-  breathe      | 3          | 4
+  breathe      | 3          | 6
   glance       | -2         | 0
 }
 
@@ -39,9 +39,9 @@ pub type Sneeze {
   pub readonly pinch_wait: Size = 0,
 }
   // The amounts are written out, so that a slip in Move's table can't change this rule too.
-  claim @size == @first_size + 8 * @pinches + 4 * @breaths
+  claim @size == @first_size + 8 * @pinches + 6 * @breaths
   claim @due_in <= horizon
-  // This is why. Breaths reach furthest at once, since a pinch has to wait for the last one.
+  // This is why: less the wait for the next pinch, no move buys over 3 ticks for each 4 of size.
   claim @pinch_wait <= pinch_rest
   claim 4 * (@due_in - @pinch_wait) + 3 * (size_limit - @size) <= 4 * (horizon - pinch_rest)
 
@@ -85,7 +85,7 @@ pub fn Sneeze.attempt(edit self, move: Move) -> Refusal? {
   claim if self != old self { @due_in - windup >= least_notice }
 
   // Until then, a sneeze with room to grow can always be put off.
-  claim if move is :breathe and old @due_in > windup and old @size + 4 <= size_limit {
+  claim if move is :breathe and old @due_in > windup and old @size + 6 <= size_limit {
     result is none
   }
 

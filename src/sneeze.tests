@@ -7,8 +7,8 @@ fn after_ticks(take sneeze: Sneeze, ticks: Int) -> Sneeze {
 test "each move shifts and grows the sneeze by its exact amount" {
   var sneeze = Sneeze.new(40, 20)
   expect sneeze.attempt(:pinch) is none and (sneeze.due_in, sneeze.size) == (30, 48)
-  expect sneeze.attempt(:breathe) is none and (sneeze.due_in, sneeze.size) == (33, 52)
-  expect sneeze.attempt(:glance) is none and (sneeze.due_in, sneeze.size) == (31, 52)
+  expect sneeze.attempt(:breathe) is none and (sneeze.due_in, sneeze.size) == (33, 54)
+  expect sneeze.attempt(:glance) is none and (sneeze.due_in, sneeze.size) == (31, 54)
 }
 
 test "the last chance is the tick before the point of no return" {
@@ -25,8 +25,8 @@ test "a second pinch has to wait five ticks, but a breath doesn't" {
 }
 
 test "a sneeze can grow to the limit and no further, and can still be provoked" {
-  var sneeze = Sneeze.new(40, 22)
-  for _ in 0..13 { expect sneeze.attempt(:breathe) is none }
+  var sneeze = Sneeze.new(42, 22)
+  for _ in 0..8 { expect sneeze.attempt(:breathe) is none }
   expect sneeze.attempt(:pinch) == :too_large
   expect sneeze.attempt(:breathe) is none and sneeze.size == 96
   expect sneeze.attempt(:breathe) == :too_large

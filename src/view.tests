@@ -12,7 +12,7 @@ test "the concert waits for Enter" {
 test "each key does what the screen advertises" {
   (keys, label, shift, growth) = each(
     ("pP", "pinch +2.0s size+8", 10, 8),
-    ("bB", "breathe +0.6s size+4", 3, 4),
+    ("bB", "breathe +0.6s size+6", 3, 6),
     ("gG", "glance -0.4s", -2, 0),
   )
   arrow = if shift == 10 { "\x1b[A" } else if shift == 3 { "\x1b[C" } else { "\x1b[D" }
