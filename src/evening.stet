@@ -40,6 +40,11 @@ pub fn Evening.new(seed: Int) -> Evening {
 
 // What will happen if the player does nothing more.
 pub fn Evening.forecast(self) -> Landing? {
+  claim (result is none) == (@building is none)
+  claim if @building is some(coming) and result is some(landing) {
+    landing.tick == @now + coming.due_in and landing.size == coming.size
+  }
+
   coming = try @building
   tick = @now + coming.due_in
   note = @score.note_at(tick)

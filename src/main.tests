@@ -19,6 +19,22 @@ test "q quits, and the terminal is put back" {
   expect Stdout.out.contains("Point of no return")
 }
 
+test "a whole concert ends with its chart" {
+  run_as_written()
+  Env.arguments = ["--concert", "7"]
+  Stdin.after(1s, "\r")
+  Stdin.after(3500ms, "pbg")
+  Stdin.after(3m, "q")
+  expect main() == 0
+  expect Stdout.out.contains("Lost in the cymbals") and Stdout.out.contains("That was concert 7.")
+}
+
+test "a concert number that's out of range is refused" {
+  run_as_written()
+  Env.arguments = ["--concert", each("-1", "4294967296", "adagio")]
+  expect main() == 2
+}
+
 test "Ctrl-C isn't a success" {
   run_as_written()
   Stdin.after(1s, "\x03")
