@@ -14,3 +14,17 @@
 4. Past the point of no return, nothing moves the sneeze.
 5. The sneeze lands where the skyline said it would, and every sneeze is on the final chart, once.
 6. Every tickle can be hidden by somebody who plays well.
+
+## Other rules
+- A tick is 0.2 s. The point of no return is 4 ticks before the sneeze, and moves with it.
+- A glance is refused if it would leave that point less than 2 ticks away.
+- A sneeze lasts one tick, and loses 6 for each row and each seat that it crosses. The music is
+  equally loud at every seat.
+- A tickle starts at a size of 40 to 50, and 10 to 20 ticks after the last sneeze. None starts in
+  the applause.
+- There are three movements. Each has narrower peaks and shorter fuses than the one before.
+- The coughing between movements can hide a sneeze, and so can the applause, which goes on until the
+  last sneeze is out.
+- A move does nothing while the nose is calm or the game is paused. A window that's too small pauses it.
+- Enter on the chart starts the concert with the next number. Leaving early shows no chart, and
+  nothing is saved.
