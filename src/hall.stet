@@ -23,6 +23,14 @@ pub table Neighbor | title: Str  | row: u8 | seat: u8 {
 
 // How loud a sneeze of this size is at a neighbor's seat. It's below 0 if it dies out on the way.
 pub fn Neighbor.loudness_of(self, size: Loudness) -> Int {
+  // The fades are written out, since the claims about who hears a sneeze all call this.
+  claim result
+    == size - match self {
+      :duchess | :date => 6
+      :student | :colonel | :bishop => 12
+      :critic | :dentist => 18
+    }
+
   steps = (Int(@row) - your_row).abs() + (Int(@seat) - your_seat).abs()
   size - fade_per_step * steps
 }
@@ -37,6 +45,9 @@ pub fn cover_needed(size: Loudness) -> Int {
 
 pub fn who_hears(size: Loudness, music: Loudness) -> List<Neighbor> {
   claim every neighbor: Neighbor { result.has(neighbor) == (neighbor.loudness_of(size) > music) }
+
+  // Nobody is listed twice, so the list's size is a count of heads.
+  claim every neighbor: Neighbor { result.count_of(neighbor) <= 1 }
 
   // Nobody turns around at a sneeze that the music covers, and somebody does at any other.
   claim result.is_empty() == (music >= cover_needed(size))

@@ -1,4 +1,7 @@
 // One building sneeze, and the three ways to shift it. Times are in ticks from now.
+//
+// The claims write their amounts out, so that a slip in a constant or in Move's table can't change
+// a rule along with the code.
 import ./hall { Loudness }
 
 // No postponement may make a sneeze larger than this.
@@ -38,7 +41,6 @@ pub type Sneeze {
   pub readonly breaths: Size = 0,
   pub readonly pinch_wait: Size = 0,
 }
-  // The amounts are written out, so that a slip in Move's table can't change this rule too.
   claim @size == @first_size + 8 * @pinches + 6 * @breaths
   claim @due_in <= horizon
   // This is why: less the wait for the next pinch, no move buys over 3 ticks for each 4 of size.
@@ -53,12 +55,33 @@ pub fn Sneeze.new(first_size: FirstSize, fuse: Fuse) -> Sneeze {
 }
 
 // This is 0 on the tick that the point of no return arrives, and negative after it.
-pub fn Sneeze.no_return_in(self) -> Int { @due_in - windup }
+pub fn Sneeze.no_return_in(self) -> Int {
+  claim result == @due_in - 4
 
-pub fn Sneeze.is_unstoppable(self) -> Bool { @no_return_in() <= 0 }
+  @due_in - windup
+}
+
+pub fn Sneeze.is_unstoppable(self) -> Bool {
+  claim result == (@due_in <= 4)
+
+  @no_return_in() <= 0
+}
 
 // Says why a move wouldn't work now.
 pub fn Sneeze.refusal(self, move: Move) -> Refusal? {
+  // Every move works whenever the rules allow it.
+  claim (result is none) == match move {
+    :pinch => @no_return_in() > 0 and @size + 8 <= 96 and @pinch_wait == 0
+    :breathe => @no_return_in() > 0 and @size + 6 <= 96
+    :glance => @no_return_in() - 2 >= 2
+  }
+
+  // The reason that's given is a true one.
+  claim (result is some(:past_no_return)) == (@no_return_in() <= 0)
+  claim if result is some(:too_large) { @size + move.growth > 96 }
+  claim if result is some(:still_pinching) { move is :pinch and @pinch_wait > 0 }
+  claim if result is some(:too_close) { move is :glance }
+
   if @is_unstoppable() { return :past_no_return }
   if @size + move.growth > size_limit { return :too_large }
   if move is :pinch and @pinch_wait > 0 { return :still_pinching }
@@ -75,17 +98,25 @@ pub fn Sneeze.attempt(edit self, move: Move) -> Refusal? {
     self == old self
   }
 
+  claim if result is none {
+    (@due_in - old @due_in, @size - old @size, @pinch_wait) == match move {
+      :pinch => (10, 8, 5)
+      :breathe => (3, 6, old @pinch_wait)
+      :glance => (-2, 0, old @pinch_wait)
+    }
+  }
+
   claim @first_size == old @first_size
 
   // No postponement is free, and nothing else changes the size.
   claim (@due_in > old @due_in) == (@size > old @size) and @size >= old @size
 
   // Past the point of no return nothing works, and no move brings that point on.
-  claim if old @due_in <= windup { self == old self }
-  claim if self != old self { @due_in - windup >= least_notice }
+  claim if (old self).no_return_in() <= 0 { self == old self }
+  claim if self != old self { @no_return_in() >= 2 }
 
   // Until then, a sneeze with room to grow can always be put off.
-  claim if move is :breathe and old @due_in > windup and old @size + 6 <= size_limit {
+  claim if move is :breathe and (old self).no_return_in() > 0 and old @size + 6 <= 96 {
     result is none
   }
 
@@ -108,6 +139,7 @@ pub fn Sneeze.attempt(edit self, move: Move) -> Refusal? {
 pub fn Sneeze.build(edit self) {
   require @due_in > 0
   claim @due_in == old @due_in - 1 and @size == old @size
+  claim @pinch_wait == max(old @pinch_wait - 1, 0)
 
   @due_in -= 1
   if @pinch_wait > 0 { @pinch_wait -= 1 }
