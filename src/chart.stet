@@ -16,13 +16,13 @@ const longest_tally = 20
 
 pub fn draw(edit stage: Frame, tonight: Evening) {
   landings = tonight.landings
-  hidden = landings.filter(landing => landing.turned.is_empty())
-  by_cymbals = hidden.count(landing => landing.note.source is :cymbals)
-  heard = landings.size - hidden.size
+  hidden = tonight.sneezes_hidden()
+  by_cymbals = tonight.hidden_by_cymbals()
+  heard = landings.size - hidden
   paint.centered(edit stage, 0, verdict(heard, landings.size), paint.strong)
 
   summary = "{landings.size.with_noun("sneeze", "sneezes")}: {by_cymbals} hidden by cymbals, "
-    + "{hidden.size - by_cymbals} by other sounds, {heard} heard"
+    + "{hidden - by_cymbals} by other sounds, {heard} heard"
   paint.centered(edit stage, 1, summary, paint.plain)
 
   draw_sneezes(edit stage, landings)

@@ -14,6 +14,11 @@ const curtain_ticks = 10
 // A sneeze that has come out, and who turned around.
 pub data Landing { tick: Size, size: Loudness, note: Note, turned: List<Neighbor> }
 
+// The spec's rule, from nothing but the sneeze's size and its tick.
+pub spec fn hears(neighbor: Neighbor, landing: Landing, music: Score) -> Bool {
+  neighbor.loudness_of(landing.size) > music.note_at(landing.tick).loudness
+}
+
 pub type Evening {
   pub readonly score: Score,
   pub readonly now: Size = 0,
@@ -45,6 +50,12 @@ pub fn Evening.forecast(self) -> Landing? {
     landing.tick == @now + coming.due_in and landing.size == coming.size
   }
 
+  claim if result is some(landing) {
+    landing.note == @score.note_at(landing.tick) and every neighbor: Neighbor {
+      landing.turned.has(neighbor) == hears(neighbor, landing, @score)
+    }
+  }
+
   coming = try @building
   tick = @now + coming.due_in
   note = @score.note_at(tick)
@@ -52,7 +63,34 @@ pub fn Evening.forecast(self) -> Landing? {
 }
 
 pub fn Evening.times_turned(self, neighbor: Neighbor) -> Size {
+  claim result == @landings.count(landing => hears(neighbor, landing, @score))
+
   @landings.count(landing => landing.turned.has(neighbor))
+}
+
+// A neighbor counts once for each sneeze that they heard.
+pub fn Evening.heads_turned(self) -> Int {
+  claim result
+    == @landings.sum(landing => Neighbor.all.count(neighbor => hears(neighbor, landing, @score)))
+
+  @landings.sum(landing => landing.turned.size)
+}
+
+pub fn Evening.sneezes_hidden(self) -> Size {
+  claim result == @landings.count(
+    landing => Neighbor.all.all(neighbor => not hears(neighbor, landing, @score))
+  )
+
+  @landings.count(landing => landing.turned.is_empty())
+}
+
+pub fn Evening.hidden_by_cymbals(self) -> Size {
+  claim result == @landings.count(
+    landing => @score.note_at(landing.tick).source is :cymbals
+      and Neighbor.all.all(neighbor => not hears(neighbor, landing, @score))
+  )
+
+  @landings.count(landing => landing.turned.is_empty() and landing.note.source is :cymbals)
 }
 
 pub fn Evening.is_over(self) -> Bool {

@@ -48,6 +48,7 @@ pub fn who_hears(size: Loudness, music: Loudness) -> List<Neighbor> {
 
   // Nobody is listed twice, so the list's size is a count of heads.
   claim every neighbor: Neighbor { result.count_of(neighbor) <= 1 }
+  claim result.size == Neighbor.all.count(neighbor => neighbor.loudness_of(size) > music)
 
   // Nobody turns around at a sneeze that the music covers, and somebody does at any other.
   claim result.is_empty() == (music >= cover_needed(size))

@@ -24,6 +24,14 @@ const ovation = Note { movement: :finale, source: :applause, loudness: 90 }
 const phrase_endings: [Source; 4] = [:horns, :timpani, :cymbals, :cymbals]
 
 pub fn Score.note_at(self, tick: Size) -> Note {
+  claim if @notes.get(tick) is some(written) {
+    result == written
+  } else {
+    // The applause hides a sneeze of any size.
+    result.source is :applause
+      and every size: Loudness { hall.cover_needed(size) <= result.loudness }
+  }
+
   if tick < @notes.size { @notes[tick] } else { ovation }
 }
 

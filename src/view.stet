@@ -118,8 +118,8 @@ fn draw_header(edit stage: Frame, state: App) {
   ticks_left = max(tonight.score.notes.size - tonight.now, 0)
   stage.append("  {(app.tick_time * ticks_left).seconds()}s to go", paint.faint)
 
-  hidden = tonight.landings.count(landing => landing.turned.is_empty())
-  heads = tonight.landings.sum(landing => landing.turned.size)
+  hidden = tonight.sneezes_hidden()
+  heads = tonight.heads_turned()
   tally = "Hidden {hidden} of {tonight.landings.size}   Heads turned {heads}"
   stage.put(paint.columns - 1 - tally.size, 0, tally, paint.plain)
 }
