@@ -37,7 +37,31 @@ pub type Evening {
       and landing.turned == hall.who_hears(landing.size, landing.note.loudness)
   }
 
+  // No sneeze is recorded twice, or out of order.
+  claim every index in 1..@landings.size { @landings[index - 1].tick < @landings[index].tick }
+
+  // While there's music, the next tickle is due 10 to 20 ticks after the last sneeze.
+  claim if @building is none and @now < @score.notes.size {
+    @calm_left > 0 and 10 <= @now + @calm_left - last_sneeze(@landings) <= 20
+  }
+
+  // Nobody can hold up the end for long, since no move buys over 5 ticks for each 4 of size.
+  // The 91 is for the longest fuse, lit on the last note, and then 70 ticks for 56 of size.
+  claim last_sneeze(@landings) <= @score.notes.size + 91
+  claim if @building is some(coming) {
+    4 * (@now + coming.due_in) + 5 * (96 - coming.size) <= 4 * (@score.notes.size + 91)
+  }
+
+// The tick of the latest sneeze, or the start of the concert if there hasn't been one.
+fn last_sneeze(landings: [Landing]) -> Size {
+  claim result == if landings.is_empty() { 0 } else { landings[landings.size - 1].tick }
+
+  landings.last()?.tick else 0
+}
+
 pub fn Evening.new(seed: Int) -> Evening {
+  claim result.now == 0 and result.building is none and result.landings.is_empty()
+
   var rng = random.new(seed)
   music = score.compose(edit rng)
   Evening { score: music, rng }
@@ -94,16 +118,22 @@ pub fn Evening.hidden_by_cymbals(self) -> Size {
 }
 
 pub fn Evening.is_over(self) -> Bool {
-  claim if result { @building is none }
+  claim result
+    == (@building is none
+      and @now >= @score.notes.size + 10
+      and @now >= last_sneeze(@landings) + 10)
 
-  last_sneeze = @landings.last()?.tick else 0
-  @building is none and @now - curtain_ticks >= max(@score.notes.size, last_sneeze)
+  // Whatever the player does, the chart comes.
+  claim if @now > @score.notes.size + 100 { result }
+
+  @building is none and @now - curtain_ticks >= max(@score.notes.size, last_sneeze(@landings))
 }
 
 // Makes the move, or else says why not. With no tickle, there's nothing to move or refuse.
 pub fn Evening.attempt(edit self, move: Move) -> Refusal? {
   claim @now == old @now and @landings == old @landings and @score == old @score
   claim (@building is none) == (old @building is none)
+  claim if old @building is none { self == old self and result is none }
   claim if old @building is some(before) and @building is some(after) {
     result == before.refusal(move)
       and if result is none {
@@ -132,6 +162,21 @@ pub fn Evening.advance(edit self) {
 
   // A new tickle starts well short of its point of no return.
   claim if old @building is none and @building is some(fresh) { fresh.no_return_in() >= 10 }
+
+  // It starts small, after a calm and before the applause, with a fuse that suits the movement.
+  claim if old @building is none and @building is some(fresh) {
+    40 <= fresh.size <= 50
+      and 10 <= @now - last_sneeze(@landings) <= 20
+      and @now < @score.notes.size
+      and match @score.note_at(@now).movement {
+        :adagio => 20 <= fresh.due_in <= 22
+        :nocturne => 17 <= fresh.due_in <= 19
+        :finale => 14 <= fresh.due_in <= 16
+      }
+  }
+
+  // No sneeze comes too late for the chart.
+  claim if (old self).is_over() { @is_over() and @landings == old @landings }
 
   if @forecast() is some(landing) and landing.tick == @now + 1 {
     @landings.push(landing)

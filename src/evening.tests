@@ -19,6 +19,24 @@ test "a sneeze that's left alone lands when its fuse runs out" {
     == [(10 + coming.due_in, coming.size)]
 }
 
+test "the calms last from 10 to 20 ticks, and the tickles start at sizes from 40 to 50" {
+  var calms = Set<Int>(), sizes = Set<Int>()
+  for seed in 0..20 {
+    var evening = Evening.new(seed)
+    while not evening.is_over() {
+      was_calm = evening.building is none
+      evening.advance()
+      if was_calm and evening.building is some(fresh) and evening.landings.last() is some(last) {
+        calms.add(evening.now - last.tick)
+        sizes.add(fresh.size)
+      }
+    }
+  }
+
+  expect calms.keys().sorted() == List.filled_by(11, step => 10 + step)
+  expect sizes.keys().sorted() == List.filled_by(11, step => 40 + step)
+}
+
 test "a move does nothing while the nose is calm" {
   var evening = Evening.new(1)
   expect evening.attempt(each(Move.all)) is none and evening.building is none
