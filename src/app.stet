@@ -15,27 +15,96 @@ pub type App {
   pub readonly phase: Phase = :foyer,
   pub readonly last_attempt: Attempt? = none,
 }
+  // The chart is up exactly when the evening is over, and no music plays in the foyer.
+  claim (@phase is :review) == @evening.is_over()
+  claim if @phase is :foyer { @evening.now == 0 }
 
-pub fn App.new(seed: u32) -> App { App { seed, evening: Evening.new(seed) } }
+pub fn App.new(seed: u32) -> App {
+  claim result.seed == seed and result.phase is :foyer and result.last_attempt is none
+  claim identical(result.evening, Evening.new(seed))
+
+  App { seed, evening: Evening.new(seed) }
+}
 
 // Starts or resumes the concert, or goes on to the next one.
 pub fn App.play(edit self) {
+  claim @phase is :playing
+  claim if old @phase is :review {
+    @seed == old @seed +% 1 and identical(@evening, Evening.new(@seed)) and @last_attempt is none
+  } else {
+    @seed == old @seed and identical(@evening, old @evening)
+  }
+
   if @phase is :review { self = App.new(@seed +% 1) }
   @phase = :playing
 }
 
 pub fn App.pause(edit self) {
+  claim @phase == if old @phase is :playing { Phase.paused } else { old @phase }
+  claim @seed == old @seed and identical(@evening, old @evening)
+
   if @phase is :playing { @phase = :paused }
 }
 
 pub fn App.attempt(edit self, move: Move) {
+  claim @seed == old @seed and @phase == old @phase
+
+  // The move is made once, and the screen is told the truth about it.
+  claim if old @phase is :playing and old @evening.building is some(before) {
+    identical(@evening, after_move(old @evening, move))
+      and @last_attempt == Attempt { tick: @evening.now, move, refusal: before.refusal(move) }
+  } else {
+    identical(self, old self)
+  }
+
+  // No key brings on the point of no return, or moves a sneeze that's past it.
+  claim if old @evening.building is some(before) {
+    @evening.building is some(after)
+      and if before.is_unstoppable() { after == before } else { not after.is_unstoppable() }
+  }
+
   if @phase is not :playing or @evening.building is none { return }
   refusal = @evening.attempt(move)
   @last_attempt = Attempt { tick: @evening.now, move, refusal }
 }
 
 pub fn App.advance(edit self) {
+  claim @seed == old @seed and @last_attempt == old @last_attempt
+
+  // One tick passes during play, and none at any other time.
+  claim if old @phase is :playing {
+    identical(@evening, after_tick(old @evening)) and @phase is :playing | :review
+  } else {
+    identical(self, old self)
+  }
+
+  // The point of no return never takes the player by surprise: it was counted down to.
+  claim if @evening.building is some(after) and after.is_unstoppable() {
+    old @evening.building is some(before) and before.no_return_in() <= 1
+  }
+
+  // Nor does a sneeze: it's the one that was forecast, and was already past that point.
+  claim if @evening.landings != old @evening.landings {
+    (old @evening).forecast() is some(expected)
+      and @evening.landings == old @evening.landings + [expected]
+      and old @evening.building is some(before)
+      and before.is_unstoppable()
+  }
+
   if @phase is not :playing { return }
   @evening.advance()
   if @evening.is_over() { @phase = :review }
+}
+
+// These two are for the claims above, which can't call a method that edits.
+fn after_move(take tonight: Evening, move: Move) -> Evening {
+  var after = tonight
+  _ = after.attempt(move)
+  after
+}
+
+fn after_tick(take tonight: Evening) -> Evening {
+  var after = tonight
+  after.advance()
+  after
 }
