@@ -2,6 +2,8 @@
 import extra/term_ui as ui
 import extra/tui { Frame }
 import ./app { App }
+import ./screen { Screen }
+import ./sneeze { Move }
 import ./view
 
 pub data Seat { state: App, session: ui.Session }
@@ -33,4 +35,35 @@ pub fn Seat.wait(edit self, ticks: Int) {
     @session.advance(200ms)
     _ = @look()
   }
+}
+
+pub fn Seat.screen(edit self) -> Screen { Screen.new(@look()) }
+
+// Ways to play, as keys to type over and over. A dot waits for a tick.
+pub const habits: [Str; 6] = [".", "gggggggg.", "p.", "b.", "pbg.......", "b...g..p........"]
+
+// Plays for this many ticks or until the chart, and checks the screen after every key and tick.
+pub fn watch(seed: u32, habit: Str, ticks: Int, check: fn(App, Screen)) {
+  var seat = Seat.new(seed)
+  seat.press("\r")
+  loop {
+    for key in habit.chars {
+      if key == '.' {
+        seat.session.advance(200ms)
+      } else if seat.state.evening.building is not none {
+        seat.session.send_keys("{key}")
+      } else {
+        continue
+      }
+
+      seen = seat.screen()
+      if seat.state.phase is :review or seat.state.evening.now > ticks { return }
+      check(seat.state, seen)
+    }
+  }
+}
+
+pub fn habit_of(steps: [Move?]) -> Text {
+  keys = steps.first_items(12).map(step => if step is some(move) { move.name[..1] } else { "." })
+  keys.join("") + "."
 }

@@ -1,0 +1,48 @@
+// What the screen should say about a sneeze, worked out from its size and its tick alone.
+import extra/tui { Style }
+import ./hall { Neighbor }
+import ./evening { Evening }
+import ./score { Score, Source }
+import ./screen
+
+const fades: [(Neighbor, Int); 7] = [
+  (:critic, 18),
+  (:duchess, 6),
+  (:student, 12),
+  (:colonel, 12),
+  (:date, 6),
+  (:bishop, 12),
+  (:dentist, 18),
+]
+
+pub data Outcome {
+  tick: Int,
+  size: Int,
+  at_next_seat: Int,
+  music: Int,
+  source: Source,
+  turned: List<Neighbor>,
+}
+
+fn Outcome.new(score: Score, tick: Int, size: Int) -> Outcome {
+  (source, music) = if score.notes.get(tick) is some(note) {
+    (note.source, Int(note.loudness))
+  } else {
+    (Source.applause, 90)
+  }
+
+  turned = fades.filter(((_, fade)) => size - fade > music).map(((neighbor, _)) => neighbor)
+  Outcome { tick, size, at_next_seat: size - 6, music, source, turned }
+}
+
+// The sneeze that's building, if it's left alone.
+pub fn coming(tonight: Evening) -> Outcome? {
+  building = try tonight.building
+  Outcome.new(tonight.score, tonight.now + building.due_in, building.size)
+}
+
+pub fn tenths(ticks: Int) -> Text { "{ticks / 5}.{ticks % 5 * 2}s" }
+
+pub fn Outcome.style(self) -> Style {
+  if @turned.is_empty() { screen.green } else { screen.red }
+}

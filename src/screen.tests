@@ -1,0 +1,48 @@
+// A frame as the player sees it, for tests to read cell by cell, colors and all.
+import extra/tui { Frame, Style }
+
+// These are written out, and not taken from paint, so that a slip there is noticed.
+pub const plain = Style {}
+pub const dim = Style { dim: true }
+pub const bold = Style { bold: true }
+pub const green = Style { color: :green, bold: true }
+pub const red = Style { color: :red, bold: true }
+pub const magenta = Style { color: :magenta, bold: true }
+
+pub data Cell { glyph: Char, style: Style }
+pub data Screen { lines: List<Text>, cells: List<List<Cell>> }
+
+pub fn Screen.new(frame: Frame) -> Screen {
+  cells = frame.runs().map(runs => {
+    var row = List<Cell>()
+    for run in runs {
+      for glyph in run.text.chars { row.push(Cell { glyph, style: run.style }) }
+    }
+
+    row.grow_to(frame.columns, Cell { glyph: ' ', style: plain })
+    row
+  })
+
+  Screen { lines: frame.text().split('\n').map(line => "{line}"), cells }
+}
+
+// How the first such text on a row is drawn, or none if it's missing or in several styles.
+pub fn Screen.style_of(self, row: Int, text: Str) -> Style? {
+  start = try @lines[row].find_bytes(text)
+  column = @lines[row][..start].char_count()
+  cells = @cells[row][column..column + text.char_count()]
+  if cells.all(cell => cell.style == cells[0].style) { cells[0].style } else { none }
+}
+
+// Reads the height of a bar that stands on the row above `floor`, up to its first gap.
+pub fn Screen.bar_height(self, column: Int, floor: Int) -> Int {
+  blocks: [Char; 8] = ['▁', '▂', '▃', '▄', '▅', '▆', '▇', '█']
+  var height = 0
+  for row in reverse 0..floor {
+    level = blocks.find(@cells[row][column].glyph) else break
+    height += level + 1
+    if level < 7 { break }
+  }
+
+  height
+}
