@@ -1,5 +1,5 @@
 // What the screen should say about a sneeze, worked out from its size and its tick alone.
-import extra/tui { Style }
+import extra/tui { Color, Style }
 import ./hall { Neighbor }
 import ./evening { Evening }
 import ./score { Score, Source }
@@ -24,13 +24,14 @@ pub data Outcome {
   turned: List<Neighbor>,
 }
 
-fn Outcome.new(score: Score, tick: Int, size: Int) -> Outcome {
-  (source, music) = if score.notes.get(tick) is some(note) {
-    (note.source, Int(note.loudness))
-  } else {
-    (Source.applause, 90)
-  }
+pub fn sound_at(score: Score, tick: Int) -> (Source, Int) {
+  if tick < 0 { return (:strings, 0) }
+  note = score.notes.get(tick) else return (:applause, 90)
+  (note.source, note.loudness)
+}
 
+fn Outcome.new(score: Score, tick: Int, size: Int) -> Outcome {
+  (source, music) = sound_at(score, tick)
   turned = fades.filter(((_, fade)) => size - fade > music).map(((neighbor, _)) => neighbor)
   Outcome { tick, size, at_next_seat: size - 6, music, source, turned }
 }
@@ -41,8 +42,25 @@ pub fn coming(tonight: Evening) -> Outcome? {
   Outcome.new(tonight.score, tonight.now + building.due_in, building.size)
 }
 
+pub fn landed(tonight: Evening) -> List<Outcome> {
+  tonight.landings.map(landing => Outcome.new(tonight.score, landing.tick, landing.size))
+}
+
+pub table color(source: Source) -> Color {
+  :strings  => :blue
+  :horns    => :numbered(208)
+  :timpani  => :cyan
+  :cymbals  => :yellow
+  :coughing => :numbered(245)
+  :applause => :numbered(183)
+}
+
 pub fn tenths(ticks: Int) -> Text { "{ticks / 5}.{ticks % 5 * 2}s" }
 
 pub fn Outcome.style(self) -> Style {
   if @turned.is_empty() { screen.green } else { screen.red }
+}
+
+pub fn Outcome.mark(self) -> Char {
+  if not @turned.is_empty() { '✗' } else if @source is :cymbals { '★' } else { '✓' }
 }

@@ -9,7 +9,12 @@ pub const green = Style { color: :green, bold: true }
 pub const red = Style { color: :red, bold: true }
 pub const magenta = Style { color: :magenta, bold: true }
 
+pub const blocks: [Char; 8] = ['▁', '▂', '▃', '▄', '▅', '▆', '▇', '█']
+
 pub data Cell { glyph: Char, style: Style }
+
+pub fn Cell.new(glyph: Char, style: Style) -> Cell { Cell { glyph, style } }
+
 pub data Screen { lines: List<Text>, cells: List<List<Cell>> }
 
 pub fn Screen.new(frame: Frame) -> Screen {
@@ -34,9 +39,12 @@ pub fn Screen.style_of(self, row: Int, text: Str) -> Style? {
   if cells.all(cell => cell.style == cells[0].style) { cells[0].style } else { none }
 }
 
+pub fn Screen.column_of(self, glyph: Char) -> Size? {
+  @cells.filter_map(row => row.find_where(cell => cell.glyph == glyph)).first()
+}
+
 // Reads the height of a bar that stands on the row above `floor`, up to its first gap.
 pub fn Screen.bar_height(self, column: Int, floor: Int) -> Int {
-  blocks: [Char; 8] = ['▁', '▂', '▃', '▄', '▅', '▆', '▇', '█']
   var height = 0
   for row in reverse 0..floor {
     level = blocks.find(@cells[row][column].glyph) else break

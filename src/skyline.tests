@@ -1,3 +1,7 @@
+import ./app { App }
+import ./model { Outcome }
+import ./screen { Cell, Screen }
+import ./seat
 import ./sneeze { Move }
 
 // The timeline is row 13 of these.
@@ -57,4 +61,111 @@ test "a sneeze that's under a peak doesn't cover its name" {
   var stage = Frame.new((80, 14))
   draw(edit stage, 0, tonight)
   expect stage.text().lines()[0].words().first() == "cymbals" and picture(tonight)[0].has('▼')
+}
+
+// On the whole screen, the names are on row 1, the bars on rows 2 to 13 and the timeline on row 14.
+// The present is column 9.
+fn check_skyline(state: App, seen: Screen) {
+  tonight = state.evening
+  coming = model.coming(tonight)
+  landed = model.landed(tonight)
+  for column in 0..80 {
+    tick = tonight.now + column - 9
+    expect seen.cells[14][column] == timeline_cell(tick, tonight.now, coming, landed)
+    for row in 2..14 {
+      expect seen.cells[row][column] == sky_cell(tick, (13 - row) * 8, tonight, coming)
+    }
+  }
+
+  check_names(tonight, coming, seen)
+}
+
+fn timeline_cell(tick: Int, now: Int, coming: Outcome?, landed: [Outcome]) -> Cell {
+  if coming is some(outcome) {
+    if tick == outcome.tick { return Cell(outcome.mark(), outcome.style()) }
+    if tick == outcome.tick - 4 { return Cell('┃', screen.magenta) }
+    if outcome.tick - 4 < tick < outcome.tick { return Cell('»', screen.magenta) }
+  }
+
+  if landed.first_where(past => past.tick == tick) is some(past) {
+    return Cell(past.mark(), past.style())
+  }
+
+  if tick == now { Cell('▲', screen.bold) } else { Cell('─', screen.dim) }
+}
+
+// The cell for the eight levels of loudness above `base`. What's in front comes first.
+fn sky_cell(tick: Int, base: Int, tonight: Evening, coming: Outcome?) -> Cell {
+  (source, music) = model.sound_at(tonight.score, tick)
+  if coming is some(outcome) and tick == outcome.tick {
+    if music > base {
+      return Cell(screen.blocks[min(music - base, 8) - 1], outcome.style())
+    }
+
+    if outcome.at_next_seat > base { return Cell('▒', outcome.style()) }
+    if max(music, outcome.at_next_seat) > base - 8 { return Cell('▼', outcome.style()) }
+  }
+
+  if music > base {
+    style = Style { color: model.color(source), dim: tick < tonight.now }
+    return Cell(screen.blocks[min(music - base, 8) - 1], style)
+  }
+
+  if coming is some(outcome) {
+    if tick == outcome.tick - 4 { return Cell('┊', screen.magenta) }
+    if tick > tonight.now and base < outcome.at_next_seat <= base + 8 {
+      return Cell('╌', screen.dim)
+    }
+  }
+
+  if tick == tonight.now { Cell('│', screen.dim) } else { Cell(' ', screen.plain) }
+}
+
+// A peak's name ends a space before its first tick of 56 or more.
+fn check_names(tonight: Evening, coming: Outcome?, seen: Screen) {
+  var names = List.filled(80, ' ')
+  for column in 0..80 {
+    tick = tonight.now + column - 9
+    (source, music) = model.sound_at(tonight.score, tick)
+    if music < 56 or model.sound_at(tonight.score, tick - 1).1 >= 56 { continue }
+    for index, letter in source.name.char_list() {
+      at = column - 1 - source.name.size + index
+      if at >= 0 { names[at] = letter }
+    }
+  }
+
+  // The marker of a sneeze that reaches the top row goes up here.
+  if coming is some(outcome) and max(outcome.music, outcome.at_next_seat) > 88 {
+    names[9 + outcome.tick - tonight.now] = '▼'
+  }
+
+  expect seen.cells[1].map(cell => cell.glyph) == names
+}
+
+test "every cell of the skyline is right all evening" {
+  seat.watch(7, each(seat.habits), 1000, check_skyline)
+}
+
+test "every cell of the skyline is right for any player" (seed: u32, steps: List<Move?>) {
+  seat.watch(seed, seat.habit_of(steps), 60, check_skyline)
+}
+
+// This goes by the screen alone, as a player does. The ┊ won't do, since a tall peak can cover it.
+test "keys work until the ┃ reaches the present, and the sneeze comes where its ▼ was" {
+  var mine = seat.at_first_tickle(each(u32(1), 2, 3, 7))
+  mine.press(each("", "p", "b", "gg", "pbg"))
+  seen = mine.screen()
+  no_return = seen.column_of('┃') else panic("no point of no return")
+  marker = seen.column_of('▼') else panic("no marker")
+  mark = seen.cells[14][marker]
+  is_late = each(false, true)
+  mine.wait(no_return - 9 - if is_late { 0 } else { 1 })
+  mine.press("b")
+  expect mine.shows("Too late") == is_late and mine.shows("You breathe") != is_late
+  if is_late {
+    mine.wait(marker - no_return - 1)
+    expect mine.shows(" of 0 ")
+    mine.wait(1)
+    expect mine.shows(" of 1 ") and mine.screen().cells[14][9] == mark
+  }
 }
