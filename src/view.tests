@@ -1,10 +1,13 @@
+import extra/tui { Style }
+import ./model
+import ./screen { Screen }
 import ./seat { Seat }
 
-test "the concert waits for Enter" {
+test "the concert waits for Enter or Space" {
   var mine = Seat.new(1)
   mine.wait(20)
   expect mine.shows("take your seat") and mine.state.evening.now == 0
-  mine.press("\r")
+  mine.press(each("\r", " "))
   mine.wait(3)
   expect mine.shows("II. Adagio") and mine.shows("calm") and mine.state.evening.now == 3
 }
@@ -30,7 +33,7 @@ test "a move that's refused says why" {
     each(("pp", "still pinching"), ("bbbbbbbbbbbbbbb", "too big"), ("gggggggggg", "any sooner"))
   var mine = seat.at_first_tickle(1)
   mine.press(keys)
-  expect mine.shows(reason)
+  expect mine.screen().style_of(22, reason) == screen.red
 }
 
 test "the point of no return is counted down, and then it's too late" {
@@ -53,7 +56,7 @@ test "nothing moves during a pause" {
   expect mine.shows("Paused") and mine.state.evening.now == 10
   expect mine.state.evening.forecast() == before
 
-  mine.press(" ")
+  mine.press(each(" ", "\r"))
   mine.wait(1)
   expect mine.state.evening.now == 11
 }
@@ -74,4 +77,76 @@ test "Enter starts another concert once this one is over" {
   expect mine.shows("another concert")
   mine.press("\r")
   expect mine.state.seed == 0 and mine.shows("Hidden 0 of 0")
+}
+
+fn check_header(state: App, seen: Screen) {
+  tonight = state.evening
+  title = match tonight.score.notes.get(tonight.now)?.movement {
+    some(:adagio) => "II. Adagio"
+    some(:nocturne) => "III. Notturno"
+    some(:finale) | none => "IV. Finale, pianissimo"
+  }
+
+  seconds = max(tonight.score.notes.size - tonight.now, 0) / 5
+  landed = model.landed(tonight)
+  hidden = landed.count(outcome => outcome.turned.is_empty())
+  heads = landed.flat_map(outcome => outcome.turned).size
+  tally = "Hidden {hidden} of {landed.size}   Heads turned {heads}"
+  expect seen.lines[0] == " {title}  {seconds}s to go".pad_end(40) + tally.pad_start(39)
+}
+
+test "the movement, the time and the tally are right all evening" {
+  seat.watch(7, each(seat.habits), 1000, check_header)
+}
+
+test "a move is commented on for four ticks" {
+  (key, comment) = each(
+    ("p", "You pinch your nose, as if deeply moved."),
+    ("b", "You breathe, very carefully."),
+    ("g", "You glance up at the chandelier."),
+  )
+  var mine = seat.at_first_tickle(1)
+  mine.press(key)
+  mine.wait(3)
+  expect mine.screen().style_of(22, comment) == Style { italic: true }
+  mine.wait(1)
+  expect mine.screen().lines[22] == ""
+}
+
+test "a stall costs one tick, so the point of no return can't go by unseen" {
+  var mine = seat.at_first_tickle(1)
+  mine.session.advance(1m)
+  for _ in 0..5 { _ = mine.look() }
+  expect mine.state.evening.now == 11
+}
+
+test "pressing keys neither hurries the music nor holds it up" {
+  var mine = seat.at_first_tickle(1)
+  keys = each("p", "b", "g", "\r", "x")
+  for _ in 0..20 {
+    mine.session.advance(50ms)
+    mine.press(keys)
+  }
+
+  expect mine.state.evening.now == 15
+}
+
+test "no key but Q works in a window that's too small" {
+  var mine = seat.at_first_tickle(1)
+  before = mine.state.evening.forecast()
+  mine.session.resize(each((79, 24), (80, 23)))
+  mine.press("pbg")
+  mine.wait(1)
+  mine.press(each("\r", " "))
+  expect mine.shows("needs a window of 80 by 24") and mine.state.phase is :paused
+  expect mine.state.evening.forecast() == before and not mine.session.has_quit()
+  mine.press(each("q", "Q"))
+  expect mine.session.has_quit()
+}
+
+test "a larger window has the same picture in its middle" {
+  var mine = seat.at_first_tickle(1)
+  small = mine.screen()
+  mine.session.resize((100, 30))
+  expect mine.screen().cells[3..27].map(row => copy row[10..90]) == small.cells
 }
