@@ -11,8 +11,9 @@ const floor = 14
 const left = 7
 const widest_slot = 7
 
-// A neighbor's bar is scaled down if it would be longer than this.
-const longest_tally = 20
+// A neighbor's bar is scaled down if it would be longer than this, which is all the room that the
+// right-hand column has.
+const longest_tally = 19
 
 pub fn draw(edit stage: Frame, tonight: Evening) {
   landings = tonight.landings

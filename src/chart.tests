@@ -1,11 +1,15 @@
+import ./model
 import ./player
+import ./screen { Cell, Screen }
 import ./sneeze { Move }
 
-fn chart_of(tonight: Evening) -> Text {
+fn screen_of(tonight: Evening) -> Screen {
   var stage = Frame.new((80, 24))
   draw(edit stage, tonight)
-  stage.text()
+  Screen.new(stage)
 }
+
+fn chart_of(tonight: Evening) -> Text { screen_of(tonight).lines.join("\n") }
 
 // Makes the same moves on every tick.
 fn played(seed: Int, moves: [Move]) -> Evening {
@@ -52,6 +56,53 @@ fn check_chart(tonight: Evening) {
 
     expect text.contains(neighbor.title.pad_end(10) + tally)
   }
+
+  check_bars(model.landed(tonight), screen_of(tonight))
+  check_tallies(turns, tonight.landings.size, lines)
+}
+
+// Above each mark are the sneeze's bar and then the music's, equally wide, and nothing else stands
+// on the floor.
+fn check_bars(landed: [model.Outcome], seen: Screen) {
+  var column = 7
+  for outcome in landed {
+    while seen.cells[14][column].glyph == '─' {
+      expect seen.bar_height(column, 14) == 0
+      column += 1
+    }
+
+    expect seen.cells[14][column] == Cell(outcome.mark(), outcome.style())
+    if not outcome.turned.is_empty() {
+      expect seen.cells[15][column].glyph.to_digit(10) == outcome.turned.size
+    }
+
+    width = seen.cells[13][column..].find_where(cell => cell.style != outcome.style())
+      else panic("no room for the music")
+    expect width > 0
+    for offset in 0..width {
+      music_column = column + width + offset
+      expect seen.bar_height(column + offset, 14) == outcome.at_next_seat
+      expect seen.bar_height(music_column, 14) == outcome.music
+      if outcome.music > 0 {
+        expect seen.cells[13][music_column].style == Style { color: model.color(outcome.source) }
+      }
+    }
+
+    column += 2 * width
+  }
+
+  for rest in column..80 { expect seen.bar_height(rest, 14) == 0 }
+}
+
+// A neighbor has a block for each turn, unless there were too many sneezes for that to fit.
+fn check_tallies(turns: [Int], sneezes: Int, lines: [Str]) {
+  for index, neighbor in Neighbor.all {
+    line = lines.first_where(line => line.contains(neighbor.title)) else panic("not on the chart")
+    after_title = line.cut_text(neighbor.title).1 else ""
+    blocks = after_title.words().get(2) else ""
+    expected = if sneezes <= 19 { turns[index] } else { (turns[index] * 19).ceil_div(sneezes) }
+    expect blocks.count("■") == expected
+  }
 }
 
 test "the chart has every sneeze, and everyone who turned" (seed: Int, moves: List<Move>) {
@@ -69,4 +120,33 @@ test "the review depends on how the evening went" {
   check_chart(perfect)
   expect chart_of(perfect).contains("perfect stillness")
   expect chart_of(played(7, [])).contains("concerto for nose")
+}
+
+test "the duchess and the date, who hear the same, have equal bars on either side of the chart" {
+  tonight = played(each(0..50), List.filled(10, Move.glance))
+  lines = screen_of(tonight).lines
+  expect lines[19].cut_text("Your date").1?.count("■") == lines[20].cut_text("Bishop").0.count("■")
+}
+
+test "each review has its share of heard sneezes" {
+  (heard, words) = each(
+    (0, "perfect stillness"),
+    (1, "slight draft"),
+    (3, "slight draft"),
+    (4, "woodwind"),
+    (8, "woodwind"),
+    (9, "concerto for nose"),
+    (12, "concerto for nose"),
+  )
+  expect verdict(heard, 12).contains(words)
+}
+
+test "the legend names every mark and every color" {
+  seen = screen_of(played(7, []))
+  expect seen.lines[16] == " Left bar: sneeze  ★ hidden by cymbals  ✓ by other sounds  ✗ heard"
+  expect seen.style_of(16, "✓ by") == screen.green and seen.style_of(16, "✗ heard") == screen.red
+  expect seen.lines[2].starts_with(" loud") and seen.lines[13].starts_with(" soft")
+  for source in Source.all {
+    expect seen.style_of(17, "■{source}") == Style { color: model.color(source) }
+  }
 }
