@@ -1,3 +1,4 @@
+import crc
 import ./player
 
 fn at_first_tickle(seed: Int) -> Evening {
@@ -126,4 +127,18 @@ test "breathing alone isn't enough for a perfect evening" {
   }
 
   expect perfect <= 4
+}
+
+// The checksum covers each note, and each sneeze of a player who does nothing.
+fn checksum_of(concert: Int) -> u32 {
+  var evening = Evening.new(concert)
+  while not evening.is_over() { evening.advance() }
+  crc.crc32(0, "{evening.score.notes} {evening.landings}")
+}
+
+// People pass concert numbers around, so only change these if the concerts are meant to change.
+test checksum_of {
+  0          => 1633268804
+  7          => 191777309
+  4294967295 => 855223382
 }

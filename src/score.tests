@@ -31,3 +31,25 @@ test "applause follows the last note, and doesn't stop" {
   expect score.note_at(score.notes.size - 1).source == :strings
   expect score.note_at(score.notes.size + each(0, 1_000_000)).source == :applause
 }
+
+test "each movement has four peaks, narrower than the last movement's" (seed: Int) {
+  peaks = score_for(seed).notes
+    .chunks_by(note => note.source)
+    .filter(run => run[0].source is :horns | :timpani | :cymbals)
+  widths = peaks.map(run => {
+    top = run.map(note => note.loudness).max()
+    (run[0].movement, run.count(note => note.loudness == top))
+  })
+
+  expect widths
+    == List.filled(4, (Movement.adagio, 3))
+      + List.filled(4, (Movement.nocturne, 2))
+      + List.filled(4, (Movement.finale, 1))
+}
+
+test "between two movements, there's coughing that would hide a sneeze" (seed: Int) {
+  notes = score_for(seed).notes
+  covers =
+    notes.filter(note => note.source is :coughing and hall.who_hears(66, note.loudness).is_empty())
+  expect covers.map(note => note.movement) == [:adagio, :adagio, :nocturne, :nocturne]
+}
