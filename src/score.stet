@@ -1,5 +1,6 @@
 // The evening's music: what's playing on each tick, and how loudly.
 import random { Rng }
+import ./cover
 import ./hall { Loudness }
 import ./sneeze { Move }
 
@@ -15,7 +16,17 @@ pub table Movement | title: Str               | peak_ticks: u8 | shortest_fuse: 
 
 pub data Note { movement: Movement, source: Source, loudness: Loudness }
 
-pub data Score { notes: List<Note> }
+pub type Score { pub readonly notes: List<Note> }
+  // Wherever a sneeze is due, it has cover. In the last 20 ticks, it has the applause.
+  claim cover.is_fair(@notes, @notes.size - 20)
+  claim is_in_order(@notes)
+
+// No movement comes back once the next has begun.
+pub spec fn is_in_order(notes: [Note]) -> Bool {
+  every later in 0..notes.size {
+    every earlier in 0..later { Int(notes[earlier].movement) <= Int(notes[later].movement) }
+  }
+}
 
 // The applause goes on for as long as anyone needs it.
 const ovation = Note { movement: :finale, source: :applause, loudness: 90 }
@@ -36,39 +47,75 @@ pub fn Score.note_at(self, tick: Size) -> Note {
 }
 
 pub fn compose(edit rng: Rng) -> Score {
-  var score = Score { notes: [] }
-  for movement in Movement.all {
-    var endings = phrase_endings
-    rng.shuffle(edit endings)
-    for ending in endings { score.add_phrase(edit rng, movement, ending) }
+  var notes = List<Note>()
+  for index, movement in Movement.all {
+    invariant cover.is_fair(notes, if index < 3 { notes.size } else { notes.size - 20 })
+    invariant is_in_order(notes) and notes.all(note => Int(note.movement) < index)
 
-    // The strings die away, and then the audience may cough or clap.
-    score.add(movement, :strings, [22, 20, 24, 20, 16, 18, 14, 12, 10, 8, 6, 4, 2, 0, 0, 0, 0])
-    if movement is not :finale {
-      score.add(movement, :coughing, [20, 44, 60, 60, 52, 36, 16, 4])
-    }
+    more = compose_movement(edit rng, movement)
+    proof cover.joined(notes, more, if movement is :finale { more.size - 20 } else { more.size })
+    notes += more
   }
 
-  score
+  Score { notes }
+}
+
+fn compose_movement(edit rng: Rng, movement: Movement) -> List<Note> {
+  claim result.all(note => note.movement == movement)
+  claim cover.is_fair(result, if movement is :finale { result.size - 20 } else { result.size })
+
+  var endings = phrase_endings, notes = List<Note>()
+  rng.shuffle(edit endings)
+  for ending in endings {
+    invariant cover.is_fair(notes, notes.size) and notes.all(note => note.movement == movement)
+
+    more = phrase(edit rng, movement, ending)
+    proof cover.joined(notes, more, more.size)
+    notes += more
+  }
+
+  last = close(movement)
+  proof cover.joined(notes, last, if movement is :finale { 0 } else { last.size })
+  notes + last
+}
+
+// The strings die away, and then the audience may cough or clap.
+fn close(movement: Movement) -> List<Note> {
+  claim result.all(note => note.movement == movement)
+  claim if movement is :finale { result.size <= 20 } else { cover.is_fair(result, result.size) }
+
+  var notes =
+    played(movement, :strings, [22, 20, 24, 20, 16, 18, 14, 12, 10, 8, 6, 4, 2, 0, 0, 0, 0])
+  if movement is not :finale {
+    notes += played(movement, :coughing, [20, 44, 60, 60, 52, 36, 16, 4])
+  }
+
+  notes
 }
 
 // A phrase is a long quiet stretch and then a peak. The swell in its middle may hide a sneeze
 // that's still small, and the peak is loud enough for one that's been pinched all the way there.
-fn Score.add_phrase(edit self, edit rng: Rng, movement: Movement, ending: Source) {
+fn phrase(edit rng: Rng, movement: Movement, ending: Source) -> List<Note> {
+  claim result.all(note => note.movement == movement)
+  claim cover.is_fair(result, result.size)
+
   quiet_ticks = rng.between(28, 42)
   swell_at = quiet_ticks / 2 + rng.between(-4, 4)
   swell = rng.between(32, 50)
-  var murmur = 14
+  var notes = List<Note>(), murmur = 14
   for tick in 0..quiet_ticks {
     murmur = (murmur + rng.between(-3, 3)).clamp(6, 22)
     from_swell = (tick - swell_at).abs()
-    @add(movement, :strings, [max(murmur, swell - from_swell * from_swell)])
+    notes += played(movement, :strings, [max(murmur, swell - from_swell * from_swell)])
   }
 
   peak = if ending is :cymbals { rng.between(90, 96) } else { fair_peak(movement, quiet_ticks) }
-  if ending is :horns { @add(movement, ending, [peak / 2, peak * 3 / 4]) }
-  @add(movement, ending, List.filled(Int(movement.peak_ticks), peak))
-  @add(movement, ending, [peak / 2, peak / 3])
+  if ending is :horns { notes += played(movement, ending, [peak / 2, peak * 3 / 4]) }
+  spec start = notes.size
+  notes += played(movement, ending, List.filled(Int(movement.peak_ticks), peak))
+  notes += played(movement, ending, [peak / 2, peak / 3])
+  proof cover.peak_is_fair(notes, start, movement.peak_ticks, peak)
+  notes
 }
 
 // Enough to hide the largest tickle, if it has just missed the last peak and is pinched from there.
@@ -82,6 +129,11 @@ fn fair_peak(movement: Movement, quiet_ticks: Int) -> Int {
   hall.cover_needed(sneeze.largest_first_size + growth)
 }
 
-fn Score.add(edit self, movement: Movement, source: Source, levels: [Int]) {
-  for loudness in levels { @notes.push(Note { movement, source, loudness }) }
+fn played(movement: Movement, source: Source, levels: [Int]) -> List<Note> {
+  claim result.size == levels.size
+  claim every at, note in result {
+    note.movement == movement and note.source == source and note.loudness == levels[at]
+  }
+
+  levels.map(loudness => Note { movement, source, loudness })
 }
