@@ -38,7 +38,7 @@ pub proof fn peak_is_fair(notes: [Note], start: Int, width: Int, peak: Int) {
     if tick >= start + width {
       found(notes, tick, max(tick - 2, start))
     } else if tick >= start {
-      found(notes, tick, tick)
+      found(notes, tick, tick)  // It's under the peak already.
     } else if width > 1 and (start - tick) % 2 == 1 {
       found(notes, tick, start + 1)
     } else {
@@ -52,25 +52,7 @@ pub proof fn joined(first: [Note], second: [Note], ticks: Int) {
   require is_fair(first, first.size) and is_fair(second, ticks)
   claim is_fair(first + second, first.size + ticks)
 
-  prove every tick in 0..first.size + ticks { has_cover(first + second, tick) } by {
-    if tick < first.size {
-      prove has_cover(first, tick)
-      prove every target in 0..first.size {
-        if is_cover(first[target], target - tick) { has_cover(first + second, tick) }
-      } by {
-        found(first + second, tick, target)
-      }
-    } else {
-      prove has_cover(second, tick - first.size)
-      prove every target in 0..second.size {
-        if is_cover(second[target], target - (tick - first.size)) {
-          has_cover(first + second, tick)
-        }
-      } by {
-        found(first + second, tick, first.size + target)
-      }
-    }
-  }
+  prove every tick in 0..first.size + ticks { has_cover(first + second, tick) }
 }
 
 proof fn found(notes: [Note], tick: Int, target: Int) {

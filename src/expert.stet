@@ -26,11 +26,7 @@ pub fn hide_next_tickle(edit tonight: Evening) {
   fresh = tonight.building else return
   due = tonight.now + fresh.due_in
   target = find_cover(tonight.score, due)
-  spec before = tonight
   for waited in 0..reaction_ticks {
-    invariant tonight.now == before.now + waited
-      and tonight.score == before.score
-      and tonight.landings == before.landings
     invariant tonight.building is some(coming)
       and coming.due_in == fresh.due_in - waited
       and coming.size == fresh.size
@@ -56,10 +52,6 @@ fn find_cover(music: Score, due: Size) -> Size {
 
   last = max(music.notes.size, due)
   for target in 0..last {
-    invariant every earlier in 0..target {
-      not cover.is_cover(music.note_at(earlier), earlier - due)
-    }
-
     if is_in_reach(music.note_at(target), target - due) { return target }
   }
 

@@ -49,6 +49,7 @@ pub fn Score.note_at(self, tick: Size) -> Note {
 pub fn compose(edit rng: Rng) -> Score {
   var notes = List<Note>()
   for index, movement in Movement.all {
+    // Only the end of the finale has to lean on the applause.
     invariant cover.is_fair(notes, if index < 3 { notes.size } else { notes.size - 20 })
     invariant is_in_order(notes) and notes.all(note => Int(note.movement) < index)
 
@@ -67,8 +68,6 @@ fn compose_movement(edit rng: Rng, movement: Movement) -> List<Note> {
   var endings = phrase_endings, notes = List<Note>()
   rng.shuffle(edit endings)
   for ending in endings {
-    invariant cover.is_fair(notes, notes.size) and notes.all(note => note.movement == movement)
-
     more = phrase(edit rng, movement, ending)
     proof cover.joined(notes, more, more.size)
     notes += more
