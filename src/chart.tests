@@ -1,6 +1,7 @@
 import ./model
 import ./player
 import ./screen { Cell, Screen }
+import ./seat
 import ./sneeze { Move }
 
 fn screen_of(tonight: Evening) -> Screen {
@@ -149,4 +150,11 @@ test "the legend names every mark and every color" {
   for source in Source.all {
     expect seen.style_of(17, "■{source}") == Style { color: model.color(source) }
   }
+}
+
+test "the chart is what the player sees when the concert ends" {
+  var mine = seat.at_first_tickle(7)
+  while mine.state.phase is :playing { mine.wait(1) }
+  expect mine.screen().cells[..23] == screen_of(mine.state.evening).cells[..23]
+  check_chart(mine.state.evening)
 }

@@ -12,6 +12,30 @@ test "the concert waits for Enter or Space" {
   expect mine.shows("II. Adagio") and mine.shows("calm") and mine.state.evening.now == 3
 }
 
+test "the foyer says what each key does" {
+  var mine = Seat.new(1)
+  expect mine.screen().lines[13..22].map(line => line.trim()).join("\n") == """
+    P or ↑   Pinch your nose        much later, and bigger
+    B or →   Breathe slowly         a little later, and bigger
+    G or ←   Glance at the lights   a little sooner
+
+    Past the point of no return, nothing can stop it.
+
+
+    Press Enter to take your seat
+    Space pauses, and Q leaves
+    """
+}
+
+test "a pause covers nothing that the player steers by" {
+  var mine = seat.at_first_tickle(1)
+  before = mine.screen()
+  mine.press(" ")
+  after = mine.screen()
+  expect after.lines[22].trim() == "Paused. Space resumes, and Q leaves."
+  expect after.cells[..22] == before.cells[..22] and after.cells[23] == before.cells[23]
+}
+
 test "each key does what the screen advertises" {
   (keys, label, shift, growth) = each(
     ("pP", "pinch +2.0s size+8", 10, 8),
