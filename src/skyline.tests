@@ -169,3 +169,14 @@ test "keys work until the ┃ reaches the present, and the sneeze comes where it
     expect mine.shows(" of 1 ") and mine.screen().cells[14][9] == mark
   }
 }
+
+test "a swell that's just too soft stays under the dashed line, and the sneeze sticks out of it" {
+  var mine = seat.at_first_tickle(5)
+  mine.press("p")
+  before = mine.screen()
+  mine.press("gggggggggg")
+  after = mine.screen()
+  expect after.column_of('▼') == 19
+  expect mine.shows("2 heads will turn") and mine.shows("Next seat 48, music 46")
+  expect (before.cells[8][19].glyph, after.cells[8][19].glyph) == ('╌', '▒')
+}
