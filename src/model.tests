@@ -30,7 +30,7 @@ pub fn sound_at(score: Score, tick: Int) -> (Source, Int) {
   (note.source, note.loudness)
 }
 
-fn Outcome.new(score: Score, tick: Int, size: Int) -> Outcome {
+pub fn Outcome.new(score: Score, tick: Int, size: Int) -> Outcome {
   (source, music) = sound_at(score, tick)
   turned = fades.filter(((_, fade)) => size - fade > music).map(((neighbor, _)) => neighbor)
   Outcome { tick, size, at_next_seat: size - 6, music, source, turned }

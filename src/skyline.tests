@@ -180,3 +180,33 @@ test "a swell that's just too soft stays under the dashed line, and the sneeze s
   expect mine.shows("2 heads will turn") and mine.shows("Next seat 48, music 46")
   expect (before.cells[8][19].glyph, after.cells[8][19].glyph) == ('╌', '▒')
 }
+
+// What a player reads from the dashed line has to be true, however it's drawn: music shows in its
+// row exactly where a sneeze of this size would turn no heads.
+fn check_dashed_line(state: App, seen: Screen) {
+  tonight = state.evening
+  coming = model.coming(tonight) else return
+  row = seen.cells.find_where(cells => cells.any(cell => cell.glyph == '╌'))
+  for column in 10..80 {
+    there = Outcome.new(tonight.score, tonight.now + column - 9, coming.size)
+    if row is some(line) {
+      expect screen.blocks.has(seen.cells[line][column].glyph) == there.turned.is_empty()
+    } else {
+      expect there.turned.is_empty() or there.tick == coming.tick or there.tick == coming.tick - 4
+    }
+  }
+
+  // The sneeze sticks out of the music exactly if it will be heard.
+  expect (seen.column_of('▒') is none) == coming.turned.is_empty()
+}
+
+test "music breaks the dashed line just where it would hide the sneeze, all evening" {
+  seat.watch(7, each(seat.habits), 1000, check_dashed_line)
+}
+
+test "music breaks the dashed line just where it would hide the sneeze, for any player" (
+  seed: u32,
+  steps: List<Move?>,
+) {
+  seat.watch(seed, seat.habit_of(steps), 60, check_dashed_line)
+}
