@@ -25,10 +25,10 @@
 - There are three movements. Each has narrower peaks and shorter fuses than the one before.
 - The coughing between movements can hide a sneeze, and so can the applause, which goes on until the
   last sneeze is out.
-- The music is drawn in front of the dashed line and the `┊` line, so a tall peak can cover them. The
-  `┃` under the skyline is always in view.
-- The dashed line is only exact to a row, which is 8 of loudness, so music that ends in its row may
-  still be too soft. The sneeze's mark, its color and the forecast are exact.
+- The music is drawn in front of the `┊` line, so a tall peak can cover it. The `┃` under the skyline
+  is always in view.
+- Music that's too soft for the sneeze stops under the dashed line's row, so it may be drawn up to 7
+  softer than it is. All other music is drawn at its exact height.
 - A move does nothing while the nose is calm or the game is paused. A window that's too small pauses it.
 - If the program stalls or is suspended, the music waits, and doesn't catch up.
 - Enter on the chart starts the concert with the next number. Leaving early shows no chart, and

@@ -1,7 +1,7 @@
 // The music to come, with one column for each tick, and the sneeze's place in it.
 import extra/tui { Color, Frame, Style }
 import ./evening { Evening, Landing }
-import ./hall
+import ./hall { Loudness }
 import ./paint
 import ./score { Source }
 import ./sneeze { Sneeze }
@@ -79,7 +79,11 @@ fn draw_music(edit stage: Frame, floor: Int, tonight: Evening) {
     note = tonight.score.note_at(tick)
     column = column_of(tick, tonight)
     style = Style { color: color_of(note.source), dim: tick < tonight.now }
-    draw_bar(edit stage, column, floor, note.loudness, style)
+    if tonight.building is some(coming) and tick > tonight.now {
+      draw_bar(edit stage, column, floor, height_against(coming, note.loudness), style)
+    } else {
+      draw_bar(edit stage, column, floor, note.loudness, style)
+    }
 
     if note.source is :strings {
       labeled = none
@@ -91,15 +95,24 @@ fn draw_music(edit stage: Frame, floor: Int, tonight: Evening) {
   }
 }
 
+// How tall to draw music that's still to come. The dashed line stands for a whole row of levels, so
+// music that's too soft for the sneeze is kept out of that row, or it would seem to reach the line.
+fn height_against(coming: Sneeze, music: Loudness) -> Int {
+  needed = hall.cover_needed(coming.size)
+  below_line = (needed.ceil_div(levels_per_row) - 1) * levels_per_row
+  if music < needed { min(music, below_line) } else { music }
+}
+
 fn draw_sneeze(edit stage: Frame, floor: Int, coming: Sneeze, landing: Landing) {
   column = now_column + coming.due_in
   style = style_of(landing)
 
   // The sneeze is as tall as it's loud at the next seat. The music is drawn in front of it.
   sneeze_top = top_row(floor, hall.cover_needed(coming.size))
-  music_top = top_row(floor, landing.note.loudness)
+  music = height_against(coming, landing.note.loudness)
+  music_top = top_row(floor, music)
   for row in sneeze_top..music_top { stage.put(column, row, "▒", style) }
-  draw_bar(edit stage, column, floor, landing.note.loudness, style)
+  draw_bar(edit stage, column, floor, music, style)
   stage.put(column, min(sneeze_top, music_top) - 1, "▼", style)
 
   stage.put(column - sneeze.windup, floor, "┃" + "»".repeat(sneeze.windup - 1), paint.warning)

@@ -16,7 +16,10 @@ fn height_at(cells: [List<Char>], column: Int) -> Int {
   cells[1..13].sum(row => " ▁▂▃▄▅▆▇█".char_list().find(row[column]) else 0)
 }
 
-test "each column is exactly as tall as the music on its tick" (seed: Int, moves: List<Move>) {
+test "each column is as tall as its music, or stops under the dashed line if that's too soft" (
+  seed: Int,
+  moves: List<Move>,
+) {
   var tonight = Evening.new(seed)
   for tick in 0..120 {
     if moves.get(tick / 4) is some(move) { _ = tonight.attempt(move) }
@@ -25,7 +28,10 @@ test "each column is exactly as tall as the music on its tick" (seed: Int, moves
 
     cells = picture(tonight)
     for column in 0..80 {
-      expect height_at(cells, column) == tonight.score.note_at(tonight.now + column - 9).loudness
+      music = tonight.score.note_at(tonight.now + column - 9).loudness
+      needed = if column > 9 { model.coming(tonight)?.at_next_seat else 0 } else { 0 }
+      is_behind_line = music < needed and music.ceil_div(8) == needed.ceil_div(8)
+      expect height_at(cells, column) == if is_behind_line { music / 8 * 8 } else { music }
     }
   }
 }
@@ -97,8 +103,11 @@ fn timeline_cell(tick: Int, now: Int, coming: Outcome?, landed: [Outcome]) -> Ce
 // The cell for the eight levels of loudness above `base`. What's in front comes first.
 fn sky_cell(tick: Int, base: Int, tonight: Evening, coming: Outcome?) -> Cell {
   (source, music) = model.sound_at(tonight.score, tick)
+  is_behind_line =
+    coming is some(outcome) and tick > tonight.now and music < outcome.at_next_seat <= base + 8
+  has_music = music > base and not is_behind_line
   if coming is some(outcome) and tick == outcome.tick {
-    if music > base {
+    if has_music {
       return Cell(screen.blocks[min(music - base, 8) - 1], outcome.style())
     }
 
@@ -106,7 +115,7 @@ fn sky_cell(tick: Int, base: Int, tonight: Evening, coming: Outcome?) -> Cell {
     if max(music, outcome.at_next_seat) > base - 8 { return Cell('▼', outcome.style()) }
   }
 
-  if music > base {
+  if has_music {
     style = Style { color: model.color(source), dim: tick < tonight.now }
     return Cell(screen.blocks[min(music - base, 8) - 1], style)
   }
