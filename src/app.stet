@@ -20,6 +20,7 @@ pub type App {
   claim if @phase is :foyer { @evening.now == 0 }
 
 pub fn App.new(seed: u32) -> App {
+  claim never panics
   claim result.seed == seed and result.phase is :foyer and result.last_attempt is none
   claim identical(result.evening, Evening.new(seed))
 
@@ -28,6 +29,7 @@ pub fn App.new(seed: u32) -> App {
 
 // Starts or resumes the concert, or goes on to the next one.
 pub fn App.play(edit self) {
+  claim never panics
   claim @phase is :playing
   claim if old @phase is :review {
     @seed == old @seed +% 1 and identical(@evening, Evening.new(@seed)) and @last_attempt is none
@@ -40,6 +42,7 @@ pub fn App.play(edit self) {
 }
 
 pub fn App.pause(edit self) {
+  claim never panics
   claim @phase == if old @phase is :playing { Phase.paused } else { old @phase }
   claim @seed == old @seed and identical(@evening, old @evening)
 
@@ -47,6 +50,7 @@ pub fn App.pause(edit self) {
 }
 
 pub fn App.attempt(edit self, move: Move) {
+  claim never panics
   claim @seed == old @seed and @phase == old @phase
 
   // The move is made once, and the screen is told the truth about it.
@@ -69,6 +73,7 @@ pub fn App.attempt(edit self, move: Move) {
 }
 
 pub fn App.advance(edit self) {
+  claim never panics
   claim @seed == old @seed and @last_attempt == old @last_attempt
 
   // One tick passes during play, and none at any other time.

@@ -119,6 +119,8 @@ fn phrase(edit rng: Rng, movement: Movement, ending: Source) -> List<Note> {
 
 // Enough to hide the largest tickle, if it has just missed the last peak and is pinched from there.
 fn fair_peak(movement: Movement, quiet_ticks: Int) -> Int {
+  proved require 28 <= quiet_ticks <= 42
+
   // The 2 is for the ticks that lead into a peak and out of it.
   pinches = (quiet_ticks + 2).ceil_div(Move.pinch.shift)
 
@@ -128,7 +130,7 @@ fn fair_peak(movement: Movement, quiet_ticks: Int) -> Int {
   hall.cover_needed(sneeze.largest_first_size + growth)
 }
 
-fn played(movement: Movement, source: Source, levels: [Int]) -> List<Note> {
+fn played(movement: Movement, source: Source, levels: [Loudness]) -> List<Note> {
   claim result.size == levels.size
   claim every at, note in result {
     note.movement == movement and note.source == source and note.loudness == levels[at]
