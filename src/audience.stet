@@ -2,7 +2,7 @@
 import extra/tui { Frame, Style }
 import ./evening { Evening, Landing }
 import ./hall { Neighbor }
-import ./paint
+import ./paint { Row }
 
 // People stare for this many ticks.
 const stare_ticks = 10
@@ -29,7 +29,7 @@ pub fn fresh_landing(tonight: Evening) -> Landing? {
 }
 
 // Takes three rows, with the row that's nearest the orchestra at the top.
-pub fn draw(edit stage: Frame, top: Int, tonight: Evening) {
+pub fn draw(edit stage: Frame, top: Row, tonight: Evening) {
   fresh = fresh_landing(tonight)
   for neighbor in Neighbor.all {
     (face, style) = if fresh is some(landing) and landing.turned.has(neighbor) {
@@ -47,8 +47,8 @@ pub fn draw(edit stage: Frame, top: Int, tonight: Evening) {
   draw_seat(edit stage, top, hall.your_row, hall.your_seat, you, paint.strong)
 }
 
-fn draw_seat(edit stage: Frame, top: Int, row: Int, seat: Int, text: Str, style: Style) {
-  stage.put(4 + (seat - 1) * seat_width, top + 1 + row - hall.your_row, text, style)
+fn draw_seat(edit stage: Frame, top: Row, row: u8, seat: u8, text: Str, style: Style) {
+  stage.put(4 + (Int(seat) - 1) * seat_width, top + 1 + row - hall.your_row, text, style)
 }
 
 fn your_face(tonight: Evening) -> Str {

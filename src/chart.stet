@@ -2,7 +2,7 @@
 import extra/tui { Frame, Style }
 import ./evening { Evening, Landing }
 import ./hall { Neighbor }
-import ./paint
+import ./paint { Row }
 import ./score { Source }
 import ./skyline
 
@@ -31,7 +31,7 @@ pub fn draw(edit stage: Frame, tonight: Evening) {
   draw_neighbors(edit stage, floor + 5, tonight)
 }
 
-fn verdict(heard: Int, total: Int) -> Str {
+fn verdict(heard: Size, total: Size) -> Str {
   if heard == 0 { return "\"An evening of perfect stillness.\"" }
   if heard * 4 <= total {
     return "\"A fine performance, with a slight draft in the third row.\""
@@ -69,7 +69,7 @@ fn draw_sneezes(edit stage: Frame, landings: [Landing]) {
   }
 }
 
-fn draw_legend(edit stage: Frame, row: Int) {
+fn draw_legend(edit stage: Frame, row: Row) {
   stage.put(1, row, "Left bar: sneeze  ", paint.faint)
   stage.append("★ hidden by cymbals  ✓ by other sounds  ", paint.safe)
   stage.append("✗ heard", paint.danger)
@@ -79,7 +79,7 @@ fn draw_legend(edit stage: Frame, row: Int) {
   }
 }
 
-fn draw_neighbors(edit stage: Frame, top: Int, tonight: Evening) {
+fn draw_neighbors(edit stage: Frame, top: Row, tonight: Evening) {
   full_scale = max(tonight.landings.size, longest_tally)
   for index, neighbor in Neighbor.all {
     times = tonight.times_turned(neighbor)

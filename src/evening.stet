@@ -97,6 +97,12 @@ pub fn Evening.heads_turned(self) -> Int {
   claim result
     == @landings.sum(landing => Neighbor.all.count(neighbor => hears(neighbor, landing, @score)))
 
+  proof sum_same(
+    @landings,
+    landing => landing.turned.size,
+    landing => Neighbor.all.count(neighbor => hears(neighbor, landing, @score)),
+  )
+  proof sum_bounds(@landings, landing => landing.turned.size, 0, 7)
   @landings.sum(landing => landing.turned.size)
 }
 

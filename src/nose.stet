@@ -3,7 +3,7 @@ import extra/tui { Frame, Style }
 import ./app { App }
 import ./evening { Evening }
 import ./hall
-import ./paint
+import ./paint { Row }
 import ./sneeze { Move, Refusal, Sneeze }
 
 // A move is commented on for this many ticks.
@@ -29,7 +29,7 @@ table comment(move: Move, refusal: Refusal?) -> Str {
 }
 
 // Takes two rows.
-pub fn draw_status(edit stage: Frame, row: Int, tonight: Evening) {
+pub fn draw_status(edit stage: Frame, row: Row, tonight: Evening) {
   (some(coming), some(landing)) = (tonight.building, tonight.forecast())
     else return stage.put(1, row, "Your nose is calm. For now.", paint.faint)
 

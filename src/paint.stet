@@ -5,6 +5,8 @@ import ./app
 pub const columns = 80
 pub const rows = 24
 
+pub type Row = Int where 0 <= it < rows
+
 pub const plain = Style {}
 pub const faint = Style { dim: true }
 pub const strong = Style { bold: true }

@@ -34,7 +34,8 @@ const ovation = Note { movement: :finale, source: :applause, loudness: 90 }
 // Each movement has a phrase that ends with each of these, in any order.
 const phrase_endings: [Source; 4] = [:horns, :timpani, :cymbals, :cymbals]
 
-pub fn Score.note_at(self, tick: Size) -> Note {
+pub fn Score.note_at(self, tick: Int) -> Note {
+  require tick >= 0
   claim if @notes.get(tick) is some(written) {
     result == written
   } else {

@@ -2,7 +2,7 @@
 import extra/tui { Color, Frame, Style }
 import ./evening { Evening, Landing }
 import ./hall { Loudness }
-import ./paint
+import ./paint { Row }
 import ./score { Source }
 import ./sneeze { Sneeze }
 
@@ -27,7 +27,7 @@ pub table color_of(source: Source) -> Color {
 }
 
 // Draws a bar that stands on the row above `floor`.
-pub fn draw_bar(edit stage: Frame, column: Int, floor: Int, loudness: Int, style: Style) {
+pub fn draw_bar(edit stage: Frame, column: Int, floor: Row, loudness: Int, style: Style) {
   for step in 0..loudness.ceil_div(levels_per_row) {
     block = blocks[min(loudness - step * levels_per_row, levels_per_row)]
     stage.put(column, floor - 1 - step, block, style)
@@ -35,10 +35,12 @@ pub fn draw_bar(edit stage: Frame, column: Int, floor: Int, loudness: Int, style
 }
 
 // The row that holds the top of a bar of this loudness.
-pub fn top_row(floor: Int, loudness: Int) -> Int { floor - loudness.ceil_div(levels_per_row) }
+pub fn top_row(floor: Row, loudness: Int) -> Int { floor - loudness.ceil_div(levels_per_row) }
 
 // Takes `height` rows, with one above for labels and one below for the timeline.
-pub fn draw(edit stage: Frame, top: Int, tonight: Evening) {
+pub fn draw(edit stage: Frame, top: Row, tonight: Evening) {
+  require top + 1 + height < paint.rows
+
   floor = top + 1 + height
   for row in top + 1..floor { stage.put(now_column, row, "│", paint.faint) }
   if tonight.building is some(coming) {
@@ -62,7 +64,7 @@ pub fn draw(edit stage: Frame, top: Int, tonight: Evening) {
   }
 }
 
-fn column_of(tick: Int, tonight: Evening) -> Int { now_column + tick - tonight.now }
+fn column_of(tick: Size, tonight: Evening) -> Int { now_column + tick - tonight.now }
 
 pub fn mark(landing: Landing) -> Str {
   if not landing.turned.is_empty() { return "✗" }
@@ -73,11 +75,11 @@ pub fn style_of(landing: Landing) -> Style {
   if landing.turned.is_empty() { paint.safe } else { paint.danger }
 }
 
-fn draw_music(edit stage: Frame, floor: Int, tonight: Evening) {
+fn draw_music(edit stage: Frame, floor: Row, tonight: Evening) {
   var labeled: Source? = none
-  for tick in max(tonight.now - now_column, 0)..tonight.now - now_column + paint.columns {
+  for column in max(column_of(0, tonight), 0)..paint.columns {
+    tick = tonight.now + column - now_column
     note = tonight.score.note_at(tick)
-    column = column_of(tick, tonight)
     style = Style { color: color_of(note.source), dim: tick < tonight.now }
     if tonight.building is some(coming) and tick > tonight.now {
       draw_bar(edit stage, column, floor, height_against(coming, note.loudness), style)
@@ -103,7 +105,7 @@ fn height_against(coming: Sneeze, music: Loudness) -> Int {
   if music < needed { min(music, below_line) } else { music }
 }
 
-fn draw_sneeze(edit stage: Frame, floor: Int, coming: Sneeze, landing: Landing) {
+fn draw_sneeze(edit stage: Frame, floor: Row, coming: Sneeze, landing: Landing) {
   column = now_column + coming.due_in
   style = style_of(landing)
 
