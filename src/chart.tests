@@ -116,6 +116,16 @@ test "the chart has room for an evening of sneezes that were all provoked at onc
   check_chart(tonight)
 }
 
+// However they're played, the first 20,000 concerts have about 30 sneezes at most.
+test "each sneeze has its own two bars, for as many as 36 sneezes" {
+  busy = played(7, List.filled(10, Move.glance))
+  outcomes = model.landed(busy)
+  picks = List.filled_by(each(1..=36), index => index % outcomes.size)
+  var stage = Frame.new((80, 24))
+  draw_sneezes(edit stage, picks.map(pick => busy.landings[pick]))
+  check_bars(picks.map(pick => outcomes[pick]), Screen.new(stage))
+}
+
 test "the review depends on how the evening went" {
   perfect = player.play_well(7)
   check_chart(perfect)

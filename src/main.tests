@@ -29,6 +29,15 @@ test "a whole concert ends with its chart" {
   expect Stdout.out.contains("Lost in the cymbals") and Stdout.out.contains("That was concert 7.")
 }
 
+test "with no number, the concert is a random one" {
+  run_as_written()
+  Random.below.answer_next(54321)
+  Stdin.after(1s, "\r")
+  Stdin.after(3m, "\x0c")  // Only changed cells are sent, so Ctrl-L asks for the line in one piece.
+  Stdin.after(4m, "q")
+  expect main() == 0 and Stdout.out.contains("That was concert 54321.")
+}
+
 test "a concert number that's out of range is refused" {
   run_as_written()
   Env.arguments = ["--concert", each("-1", "4294967296", "adagio")]
