@@ -1,17 +1,7 @@
 # Notes
 
 ## Open questions
-- SPEC.md's "beyond a certain point it cannot be stopped" could mean a moment or a size. The game has
-  both, and shows both ahead of time. The *point of no return* is a moment shortly before the
-  sneeze, and there's also a size limit that no postponement may pass. So above a size of 90 nothing
-  can put the sneeze off, while the screen still counts down to the point of no return. The gauge
-  turns red, P and B go dim, and a glance still works. Should that count as the point of no return?
-- Should the `┊` line be drawn in front of the music? It's behind, so the tallest peaks cover all of
-  it. In front, it would cover music that two glances can reach. Either way, the `┃` under the
-  skyline and the countdown are always in view.
-- Should the game pause when the player can't be watching? After Ctrl-Z, it goes on as soon as it's
-  brought back. If the terminal stops showing output, as on a frozen remote connection, the concert
-  goes on unseen. To notice that, the game would have to keep asking the terminal for a reply.
+None.
 
 ## Rules that must always hold
 1. A neighbor turns around exactly when my sneeze, at their seat, is louder than the music on that
@@ -23,9 +13,14 @@
 5. The sneeze lands where the skyline said it would, and every sneeze is on the final chart, once.
 6. Every tickle can be hidden by somebody who plays well.
 7. Music breaks the dashed line exactly where it would hide a sneeze of my size.
+8. Outside practice, I'm shown out exactly when somebody's patience reaches 0, and the screen warned
+   me throughout, from that sneeze's point of no return at the latest.
+9. Each sneeze costs and earns exactly what the screen forecast, once.
+10. My saved best never goes down.
 
 ## Other rules
-- A tick is 0.2 s. The point of no return is 4 ticks before the sneeze, and moves with it.
+- A tick is 0.2 s. The point of no return is 4 ticks before the sneeze, and moves with it. It's a
+  moment, and not a size.
 - A glance is refused if it would leave that point less than 2 ticks away.
 - A sneeze lasts one tick, and loses 6 for each row and each seat that it crosses. The music is
   equally loud at every seat.
@@ -36,7 +31,23 @@
   last sneeze is out.
 - Music that's too soft for the sneeze stops under the dashed line's row, so it may be drawn up to 7
   softer than it is. All other music is drawn at its exact height.
+- The `┊` is behind the music. The `▲` is in front of the `┃` and the `»`, and gives way only to a
+  sneeze's mark, on the tick that it lands.
+- The applause keeps its name at the left edge once its start has scrolled by.
 - A move does nothing while the nose is calm or the game is paused. A window that's too small pauses it.
-- If the program stalls or is suspended, the music waits, and doesn't catch up.
+- If the program stalls or is suspended, the music waits, and doesn't catch up. The game doesn't
+  guess whether anyone is watching.
 - Enter on the chart starts the concert with the next number. Leaving early shows no chart, and
   nothing is saved.
+- The touchy neighbor is the concert's number modulo 7, counting from 0 in the chart's order: Critic,
+  Duchess, Student, Colonel, Your date, Bishop, Dentist. If several neighbors run out of patience,
+  the first in that order calls the usher.
+- After the usher is called, no tickle starts. The hall shows who complained, with their parting
+  line, for 10 ticks, and then the chart comes.
+- The forecast at a seat is the change that would really happen: never more than the neighbor has
+  left, and what they'd get back from a hidden sneeze. No change shows nothing.
+- A face gets crosser at two thirds and one third of what that neighbor started with, and at 0.
+- In practice, a neighbor at 0 gets patience back like anyone else. R and Enter stay in practice.
+- With no best yet, any evening that counts is a new best, even with a score of 0.
+- Every chart reads the best score afresh, even in practice or after the usher. An empty file isn't
+  understood. A score that couldn't be saved isn't announced as a new best.
