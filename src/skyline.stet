@@ -54,13 +54,14 @@ pub fn draw(edit stage: Frame, top: Row, tonight: Evening) {
 
   draw_music(edit stage, floor, tonight)
   stage.put(0, floor, "─".repeat(paint.columns), paint.faint)
+  if (tonight.building, tonight.forecast()) is (some(coming), some(landing)) {
+    draw_sneeze(edit stage, floor, coming, landing)
+  }
+
+  // The present goes in front of a sneeze's windup, and behind its mark once it has landed.
   stage.put(now_column, floor, "▲", paint.strong)
   for landing in tonight.landings {
     stage.put(column_of(landing.tick, tonight), floor, mark(landing), style_of(landing))
-  }
-
-  if (tonight.building, tonight.forecast()) is (some(coming), some(landing)) {
-    draw_sneeze(edit stage, floor, coming, landing)
   }
 }
 

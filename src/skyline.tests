@@ -46,7 +46,7 @@ test "the point of no return and the sneeze are always in view" (seed: Int, move
 
     timeline = picture(tonight)[13]
     column = 9 + landing.tick - tonight.now
-    expect timeline[column - 4] == '┃'
+    expect timeline[column - 4] == if column - 4 == 9 { '▲' } else { '┃' }
     hidden_mark = if landing.note.source is :cymbals { '★' } else { '✓' }
     expect timeline[column] == if landing.turned.is_empty() { hidden_mark } else { '✗' }
   }
@@ -88,6 +88,7 @@ fn check_skyline(state: App, seen: Screen) {
 
 fn timeline_cell(tick: Int, now: Int, coming: Outcome?, landed: [Outcome]) -> Cell {
   if coming is some(outcome) {
+    if tick == now { return Cell('▲', screen.bold) }
     if tick == outcome.tick { return Cell(outcome.mark(), outcome.style()) }
     if tick == outcome.tick - 4 { return Cell('┃', screen.magenta) }
     if outcome.tick - 4 < tick < outcome.tick { return Cell('»', screen.magenta) }
@@ -218,4 +219,13 @@ test "music breaks the dashed line just where it would hide the sneeze, for any 
   steps: List<Move?>,
 ) {
   seat.watch(seed, seat.habit_of(steps), 60, check_dashed_line)
+}
+
+test "the ▲ stays in view as a sneeze winds up" {
+  var mine = seat.at_first_tickle(1)
+  while not mine.shows("NO RETURN") { mine.wait(1) }
+  for windup in ["─▲»»»✗", "┃▲»»✗", "┃»▲»✗", "┃»»▲✗"] {
+    expect mine.shows(windup) and mine.screen().column_of('▲') == 9
+    mine.wait(1)
+  }
 }
