@@ -92,7 +92,14 @@ fn draw_music(edit stage: Frame, floor: Row, tonight: Evening) {
       labeled = none
     } else if note.loudness >= quietest_label and labeled != note.source {
       // The name goes before the peak, to leave room above it for the sneeze's marker.
-      stage.put(column - note.source.name.size - 1, floor - height - 1, note.source.name, style)
+      start = column - note.source.name.size - 1
+      if note.source is :applause {
+        // The applause is never over, so its name doesn't scroll away or fade.
+        stage.put(max(start, 0), floor - height - 1, "applause", Style { ..style, dim: false })
+      } else {
+        stage.put(start, floor - height - 1, note.source.name, style)
+      }
+
       labeled = note.source
     }
   }

@@ -131,7 +131,7 @@ fn sky_cell(tick: Int, base: Int, tonight: Evening, coming: Outcome?) -> Cell {
   if tick == tonight.now { Cell('│', screen.dim) } else { Cell(' ', screen.plain) }
 }
 
-// A peak's name ends a space before its first tick of 56 or more.
+// A peak's name ends a space before its first tick of 56 or more. The applause's stops at the edge.
 fn check_names(tonight: Evening, coming: Outcome?, seen: Screen) {
   var names = List.filled(80, ' ')
   for column in 0..80 {
@@ -142,6 +142,10 @@ fn check_names(tonight: Evening, coming: Outcome?, seen: Screen) {
       at = column - 1 - source.name.size + index
       if at >= 0 { names[at] = letter }
     }
+  }
+
+  if tonight.now >= tonight.score.notes.size {
+    for index, letter in "applause".char_list() { names[index] = letter }
   }
 
   // The marker of a sneeze that reaches the top row goes up here.
@@ -228,4 +232,18 @@ test "the ▲ stays in view as a sneeze winds up" {
     expect mine.shows(windup) and mine.screen().column_of('▲') == 9
     mine.wait(1)
   }
+}
+
+test "the applause keeps its name while it fills the skyline" {
+  var mine = seat.at_first_tickle(7), ticks_filled = 0
+  last_note = mine.state.evening.score.notes.size
+  while mine.state.evening.now < last_note - 10 { mine.state.advance() }
+  while mine.state.phase is :playing {
+    expect mine.screen().style_of(1, "applause") == Style { color: model.color(:applause) }
+    if mine.state.evening.now >= last_note + 9 { ticks_filled += 1 }
+    mine.press("p")
+    mine.wait(1)
+  }
+
+  expect ticks_filled > 20
 }
