@@ -1,6 +1,7 @@
 // The concert as it goes by, tick by tick, and the record of its sneezes.
 import random { Rng }
 import ./hall { Loudness, Neighbor }
+import ./patience { Patience }
 import ./score { Note, Score }
 import ./sneeze { Move, Refusal, Sneeze }
 
@@ -11,6 +12,9 @@ const longest_calm = 20
 // The evening goes on this far into the applause, and at least this long after the last sneeze.
 const curtain_ticks = 10
 
+// A sneeze that's hidden by cymbals scores this many times its size.
+const cymbals_bonus = 2
+
 // A sneeze that has come out, and who turned around.
 pub data Landing { tick: Size, size: Loudness, note: Note, turned: List<Neighbor> }
 
@@ -19,11 +23,23 @@ pub spec fn hears(neighbor: Neighbor, landing: Landing, music: Score) -> Bool {
   neighbor.loudness_of(landing.size) > music.note_at(landing.tick).loudness
 }
 
+pub fn Landing.points(self) -> Size {
+  claim result == match (@turned.is_empty(), @note.source) {
+    (true, :cymbals) => 2 * @size
+    (true, _) => @size
+    (false, _) => 0
+  }
+
+  if not @turned.is_empty() { return 0 }
+  if @note.source is :cymbals { @size * cymbals_bonus } else { @size }
+}
+
 pub type Evening {
   pub readonly score: Score,
   pub readonly now: Size = 0,
   pub readonly building: Sneeze? = none,
   pub readonly landings: List<Landing> = [],
+  pub readonly patience: Patience,
   calm_left: Size = shortest_calm,
   rng: Rng,
 }
@@ -61,10 +77,11 @@ fn last_sneeze(landings: [Landing]) -> Size {
 
 pub fn Evening.new(seed: Int) -> Evening {
   claim result.now == 0 and result.building is none and result.landings.is_empty()
+  claim result.patience == Patience.new(seed)
 
   var rng = random.new(seed)
   music = score.compose(edit rng)
-  Evening { score: music, rng }
+  Evening { score: music, patience: Patience.new(seed), rng }
 }
 
 // What will happen if the player does nothing more.
@@ -84,6 +101,26 @@ pub fn Evening.forecast(self) -> Landing? {
   tick = @now + coming.due_in
   note = @score.note_at(tick)
   Landing { tick, size: coming.size, note, turned: hall.who_hears(coming.size, note.loudness) }
+}
+
+// What the neighbors will have left if the player does nothing more about this sneeze.
+pub fn Evening.patience_ahead(self) -> Patience {
+  claim result
+    == if @forecast() is some(landing) {
+      @patience.after(landing.size, @score.note_at(landing.tick).loudness)
+    } else {
+      @patience
+    }
+
+  landing = @forecast() else return @patience
+  @patience.after(landing.size, landing.note.loudness)
+}
+
+// The player's score. In the code, a `score` is the music.
+pub fn Evening.points(self) -> Size {
+  claim result == @landings.sum(landing => landing.points())
+
+  @landings.sum(landing => landing.points())
 }
 
 pub fn Evening.times_turned(self, neighbor: Neighbor) -> Size {
@@ -138,6 +175,7 @@ pub fn Evening.is_over(self) -> Bool {
 // Makes the move, or else says why not. With no tickle, there's nothing to move or refuse.
 pub fn Evening.attempt(edit self, move: Move) -> Refusal? {
   claim @now == old @now and @landings == old @landings and @score == old @score
+  claim @patience == old @patience
   claim (@building is none) == (old @building is none)
   claim if old @building is none { self == old self and result is none }
   claim if old @building is some(before) and @building is some(after) {
@@ -160,6 +198,14 @@ pub fn Evening.advance(edit self) {
     @landings == old @landings + [expected] and @building is none
   } else {
     @landings == old @landings
+  }
+
+  // It costs and earns just what was forecast, and nothing else costs or earns anything.
+  claim if (old self).forecast() is some(expected) and expected.tick == @now {
+    @patience == (old self).patience_ahead()
+      and @points() == (old self).points() + expected.points()
+  } else {
+    @patience == old @patience and @points() == (old self).points()
   }
 
   claim if (old self).forecast() is some(expected) and expected.tick != @now {
@@ -185,6 +231,7 @@ pub fn Evening.advance(edit self) {
   claim if (old self).is_over() { @is_over() and @landings == old @landings }
 
   if @forecast() is some(landing) and landing.tick == @now + 1 {
+    @patience = @patience_ahead()
     @landings.push(landing)
     @building = none
     @calm_left = @rng.between(shortest_calm, longest_calm)

@@ -1,4 +1,5 @@
 import crc
+import ./model
 import ./player
 
 fn at_first_tickle(seed: Int) -> Evening {
@@ -127,6 +128,51 @@ test "breathing alone isn't enough for a perfect evening" {
   }
 
   expect perfect <= 4
+}
+
+fn levels(patience: Patience) -> List<Int> {
+  Neighbor.all.map(neighbor => Int(patience.left(neighbor)))
+}
+
+// Lets the concert go on until this many sneezes have landed, and gives the last one's size and
+// music.
+fn Evening.wait_for_sneeze(edit self, count: Int) -> (Int, Int) {
+  while @landings.size < count {
+    expect not @is_over()
+    @advance()
+  }
+
+  (@landings[count - 1].size, @landings[count - 1].note.loudness)
+}
+
+test "concert 0 wears the neighbors down, until a tie scores and gives a little back" {
+  var evening = Evening.new(0)
+  expect levels(evening.patience) == [80, 150, 150, 150, 150, 150, 150]
+  expect evening.wait_for_sneeze(1) == (44, 22)
+  expect levels(evening.patience) == [76, 134, 140, 140, 134, 140, 146]
+  _ = evening.wait_for_sneeze(5)
+  expect levels(evening.patience) == [33, 52, 79, 79, 52, 79, 103] and evening.points() == 0
+  expect evening.wait_for_sneeze(6) == (44, 38)
+  expect levels(evening.patience) == [38, 57, 84, 84, 57, 84, 108] and evening.points() == 44
+}
+
+test "a sneeze under the cymbals scores double, and nobody gets more than they started with" {
+  var evening = at_first_tickle(7)
+  _ = evening.attempt(:pinch)
+  expect evening.wait_for_sneeze(1).0 == 56 and evening.landings[0].note.source is :cymbals
+  expect levels(evening.patience) == [80, 150, 150, 150, 150, 150, 150] and evening.points() == 112
+}
+
+test "patience and points agree with the model all evening" (seed: Int, steps: List<Move?>) {
+  var evening = Evening.new(seed)
+  while not evening.is_over() {
+    for step in steps.first_items(12) + [none] {
+      if step is some(move) { _ = evening.attempt(move) } else { evening.advance() }
+      landed = model.landed(evening)
+      expect levels(evening.patience) == model.patience_after(seed, landed)
+      expect evening.points() == landed.sum(outcome => outcome.points())
+    }
+  }
 }
 
 // The checksum covers each note, and each sneeze of a player who does nothing.

@@ -46,6 +46,31 @@ pub fn landed(tonight: Evening) -> List<Outcome> {
   tonight.landings.map(landing => Outcome.new(tonight.score, landing.tick, landing.size))
 }
 
+// Everyone's patience at the start of a concert, in the chart's order.
+pub fn patience_at_start(concert: Int) -> List<Int> {
+  List.filled_by(7, index => if index == concert.floor_mod(7) { 80 } else { 150 })
+}
+
+pub fn patience_after(concert: Int, sneezes: [Outcome]) -> List<Int> {
+  start = patience_at_start(concert)
+  var left = copy start
+  for outcome in sneezes {
+    for index, (neighbor, fade) in fades {
+      if outcome.turned.has(neighbor) {
+        left[index] = max(left[index] - (outcome.size - fade - outcome.music), 0)
+      } else if outcome.turned.is_empty() {
+        left[index] = min(left[index] + 5, start[index])
+      }
+    }
+  }
+
+  left
+}
+
+pub fn Outcome.points(self) -> Int {
+  if not @turned.is_empty() { 0 } else if @source is :cymbals { @size + @size } else { @size }
+}
+
 pub table color(source: Source) -> Color {
   :strings  => :blue
   :horns    => :numbered(208)
