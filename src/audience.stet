@@ -3,14 +3,16 @@ import extra/tui { Frame, Style }
 import ./evening { Evening, Landing }
 import ./hall { Neighbor }
 import ./paint { Row }
+import ./patience { Patience }
 
 // People stare for this many ticks.
 const stare_ticks = 10
 
-// Somebody who has turned around this often stays cross.
-const patience = 3
+// Where each seat in a row starts. The third and the fourth are the only two that are both taken in
+// one row, so they're furthest apart.
+const seat_columns = [1, 13, 26, 49, 58]
 
-const seat_width = 15
+pub const touchy_mark = "*"
 
 table reaction(neighbor: Neighbor) -> Str {
   :critic  => "The critic writes something down."
@@ -31,24 +33,42 @@ pub fn fresh_landing(tonight: Evening) -> Landing? {
 // Takes three rows, with the row that's nearest the orchestra at the top.
 pub fn draw(edit stage: Frame, top: Row, tonight: Evening) {
   fresh = fresh_landing(tonight)
+  ahead = tonight.patience_ahead()
   for neighbor in Neighbor.all {
     (face, style) = if fresh is some(landing) and landing.turned.has(neighbor) {
       ("(O_O)", paint.danger)
-    } else if tonight.times_turned(neighbor) >= patience {
-      ("(¬_¬)", Style { color: :yellow })
     } else {
-      ("(-_-)", paint.faint)
+      resting_face(tonight.patience, neighbor)
     }
 
     draw_seat(edit stage, top, neighbor.row, neighbor.seat, "{face} {neighbor.title}", style)
+    if neighbor == tonight.patience.touchy { stage.append(touchy_mark, paint.strong) }
+
+    left = tonight.patience.left(neighbor)
+    change = ahead.left(neighbor) - left
+    stage.append(" {left}", paint.plain)
+    if change < 0 { stage.append(" {change}", paint.danger) }
+    if change > 0 { stage.append(" +{change}", paint.safe) }
   }
 
   you = "{your_face(tonight)} You"
   draw_seat(edit stage, top, hall.your_row, hall.your_seat, you, paint.strong)
 }
 
+// A face gets crosser with each third of its patience that's gone.
+fn resting_face(patience: Patience, neighbor: Neighbor) -> (Str, Style) {
+  match (3 * patience.left(neighbor)).ceil_div(patience.at_start(neighbor)) {
+    0 => ("(>_<)", paint.danger)
+    1 => ("(ò_ó)", Style { color: :red })
+    2 => ("(¬_¬)", Style { color: :yellow })
+    else => ("(-_-)", paint.faint)
+  }
+}
+
 fn draw_seat(edit stage: Frame, top: Row, row: u8, seat: u8, text: Str, style: Style) {
-  stage.put(4 + (Int(seat) - 1) * seat_width, top + 1 + row - hall.your_row, text, style)
+  proved require 1 <= seat <= seat_columns.size
+
+  stage.put(seat_columns[seat - 1], top + 1 + row - hall.your_row, text, style)
 }
 
 fn your_face(tonight: Evening) -> Str {

@@ -67,6 +67,13 @@ pub fn patience_after(concert: Int, sneezes: [Outcome]) -> List<Int> {
   left
 }
 
+// What everyone would have left if the sneeze that's building were left alone.
+pub fn patience_ahead(concert: Int, tonight: Evening) -> List<Int> {
+  var sneezes = landed(tonight)
+  if coming(tonight) is some(outcome) { sneezes.push(outcome) }
+  patience_after(concert, sneezes)
+}
+
 pub fn Outcome.points(self) -> Int {
   if not @turned.is_empty() { 0 } else if @source is :cymbals { @size + @size } else { @size }
 }

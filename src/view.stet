@@ -4,6 +4,7 @@ import extra/tui { Frame, Key }
 import ./app { App }
 import ./audience
 import ./chart
+import ./evening { Evening }
 import ./nose
 import ./paint
 import ./skyline
@@ -96,6 +97,7 @@ fn draw_concert(edit stage: Frame, state: App) {
   skyline.draw(edit stage, 1, state.evening)
   nose.draw_status(edit stage, 15, state.evening)
   audience.draw(edit stage, 18, state.evening)
+  draw_points(edit stage, 21, state.evening)
   nose.draw_keys(edit stage, 23, state.evening.building)
   if state.phase is :paused {
     paint.centered(edit stage, 22, "Paused. Space resumes, and Q leaves.", paint.strong)
@@ -104,6 +106,16 @@ fn draw_concert(edit stage: Frame, state: App) {
   } else {
     nose.draw_comment(edit stage, 22, state)
   }
+}
+
+fn draw_points(edit stage: Frame, row: Int, tonight: Evening) {
+  stage.put(1, row, "Score {tonight.points()}", paint.strong)
+  if tonight.forecast() is some(landing) {
+    stage.append("   This sneeze +{landing.points()}", skyline.style_of(landing))
+  }
+
+  key = "Patience is by each name. {audience.touchy_mark} touchy"
+  stage.put(paint.columns - 1 - key.size, row, key, paint.faint)
 }
 
 fn draw_review(edit stage: Frame, state: App) {

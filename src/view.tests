@@ -123,6 +123,20 @@ test "the movement, the time and the tally are right all evening" {
   seat.watch(7, each(seat.habits), 1000, check_header)
 }
 
+fn check_points(state: App, seen: Screen) {
+  var points = " Score {model.landed(state.evening).sum(outcome => outcome.points())}"
+  if model.coming(state.evening) is some(outcome) {
+    points.add("   This sneeze +{outcome.points()}")
+    expect seen.style_of(21, "This sneeze") == outcome.style()
+  }
+
+  expect seen.lines[21] == points.pad_end(45) + "Patience is by each name. * touchy"
+}
+
+test "the score, and what the sneeze would earn, are right all evening" {
+  seat.watch(7, each(seat.habits), 1000, check_points)
+}
+
 test "a move is commented on for four ticks" {
   (key, comment) = each(
     ("p", "You pinch your nose, as if deeply moved."),
