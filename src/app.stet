@@ -19,12 +19,12 @@ pub type App {
   claim (@phase is :review) == @evening.is_over()
   claim if @phase is :foyer { @evening.now == 0 }
 
-pub fn App.new(seed: u32) -> App {
+pub fn App.new(seed: u32, is_practice: Bool) -> App {
   claim never panics
   claim result.seed == seed and result.phase is :foyer and result.last_attempt is none
-  claim identical(result.evening, Evening.new(seed))
+  claim identical(result.evening, Evening.new(seed, is_practice))
 
-  App { seed, evening: Evening.new(seed) }
+  App { seed, evening: Evening.new(seed, is_practice) }
 }
 
 // Starts or resumes the concert, or goes on to the next one.
@@ -32,12 +32,14 @@ pub fn App.play(edit self) {
   claim never panics
   claim @phase is :playing
   claim if old @phase is :review {
-    @seed == old @seed +% 1 and identical(@evening, Evening.new(@seed)) and @last_attempt is none
+    @seed == old @seed +% 1
+      and identical(@evening, Evening.new(@seed, old @evening.is_practice))
+      and @last_attempt is none
   } else {
     @seed == old @seed and identical(@evening, old @evening)
   }
 
-  if @phase is :review { self = App.new(@seed +% 1) }
+  if @phase is :review { self = App.new(@seed +% 1, @evening.is_practice) }
   @phase = :playing
 }
 

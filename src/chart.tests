@@ -12,9 +12,10 @@ fn screen_of(tonight: Evening) -> Screen {
 
 fn chart_of(tonight: Evening) -> Text { screen_of(tonight).lines.join("\n") }
 
-// Makes the same moves on every tick.
-fn played(seed: Int, moves: [Move]) -> Evening {
-  var tonight = Evening.new(seed)
+// Makes the same moves on every tick. It's practice by default, so that the whole concert is
+// played.
+fn played(seed: Int, moves: [Move], is_practice: Bool = true) -> Evening {
+  var tonight = Evening.new(seed, is_practice)
   while not tonight.is_over() {
     for move in moves { _ = tonight.attempt(move) }
     tonight.advance()
@@ -43,8 +44,9 @@ fn check_chart(tonight: Evening) {
 
   text = chart_of(tonight)
   lines = text.lines()
+  noun = if tonight.landings.size == 1 { "sneeze" } else { "sneezes" }
   expect lines[1].trim()
-    == "{tonight.landings.size} sneezes: {marks.count("★")} hidden by cymbals, "
+    == "{tonight.landings.size} {noun}: {marks.count("★")} hidden by cymbals, "
       + "{marks.count("✓")} by other sounds, {marks.count("✗")} heard"
   expect lines[14].replace("─", "").trim() == marks
   expect lines[15].words().map(word => "{word}")[1..] == heads
@@ -107,7 +109,9 @@ fn check_tallies(turns: [Int], sneezes: Int, lines: [Str]) {
 }
 
 test "the chart has every sneeze, and everyone who turned" (seed: Int, moves: List<Move>) {
-  check_chart(played(seed, moves.first_items(10)))
+  for is_practice in [false, true] {
+    check_chart(played(seed, moves.first_items(10), is_practice))
+  }
 }
 
 test "the chart has room for an evening of sneezes that were all provoked at once" {

@@ -36,6 +36,7 @@ pub fn Landing.points(self) -> Size {
 
 pub type Evening {
   pub readonly score: Score,
+  pub readonly is_practice: Bool,
   pub readonly now: Size = 0,
   pub readonly building: Sneeze? = none,
   pub readonly landings: List<Landing> = [],
@@ -57,7 +58,10 @@ pub type Evening {
   claim every index in 1..@landings.size { @landings[index - 1].tick < @landings[index].tick }
 
   // While there's music, the next tickle is due 10 to 20 ticks after the last sneeze.
-  claim if @building is none and @now < @score.notes.size {
+  // Once the usher has been called, there are no more.
+  claim if who_complains(@patience, @is_practice) is not none {
+    @building is none and not @landings.is_empty()
+  } else if @building is none and @now < @score.notes.size {
     @calm_left > 0 and 10 <= @now + @calm_left - last_sneeze(@landings) <= 20
   }
 
@@ -75,13 +79,17 @@ fn last_sneeze(landings: [Landing]) -> Size {
   landings.last()?.tick else 0
 }
 
-pub fn Evening.new(seed: Int) -> Evening {
+fn who_complains(patience: Patience, is_practice: Bool) -> Neighbor? {
+  if is_practice { none } else { patience.first_to_run_out() }
+}
+
+pub fn Evening.new(seed: Int, is_practice: Bool = false) -> Evening {
   claim result.now == 0 and result.building is none and result.landings.is_empty()
-  claim result.patience == Patience.new(seed)
+  claim result.patience == Patience.new(seed) and result.is_practice == is_practice
 
   var rng = random.new(seed)
   music = score.compose(edit rng)
-  Evening { score: music, patience: Patience.new(seed), rng }
+  Evening { score: music, is_practice, patience: Patience.new(seed), rng }
 }
 
 // What will happen if the player does nothing more.
@@ -114,6 +122,13 @@ pub fn Evening.patience_ahead(self) -> Patience {
 
   landing = @forecast() else return @patience
   @patience.after(landing.size, landing.note.loudness)
+}
+
+// Who has called the usher.
+pub fn Evening.complainer(self) -> Neighbor? {
+  claim result == if @is_practice { none } else { @patience.first_to_run_out() }
+
+  who_complains(@patience, @is_practice)
 }
 
 // The player's score. In the code, a `score` is the music.
@@ -163,19 +178,21 @@ pub fn Evening.hidden_by_cymbals(self) -> Size {
 pub fn Evening.is_over(self) -> Bool {
   claim result
     == (@building is none
-      and @now >= @score.notes.size + 10
+      and (@now >= @score.notes.size + 10 or @complainer() is not none)
       and @now >= last_sneeze(@landings) + 10)
 
   // Whatever the player does, the chart comes.
   claim if @now > @score.notes.size + 100 { result }
 
-  @building is none and @now - curtain_ticks >= max(@score.notes.size, last_sneeze(@landings))
+  // The usher doesn't wait for the applause.
+  end = if @complainer() is none { @score.notes.size } else { 0 }
+  @building is none and @now - curtain_ticks >= max(end, last_sneeze(@landings))
 }
 
 // Makes the move, or else says why not. With no tickle, there's nothing to move or refuse.
 pub fn Evening.attempt(edit self, move: Move) -> Refusal? {
   claim @now == old @now and @landings == old @landings and @score == old @score
-  claim @patience == old @patience
+  claim @patience == old @patience and @is_practice == old @is_practice
   claim (@building is none) == (old @building is none)
   claim if old @building is none { self == old self and result is none }
   claim if old @building is some(before) and @building is some(after) {
@@ -191,7 +208,7 @@ pub fn Evening.attempt(edit self, move: Move) -> Refusal? {
 }
 
 pub fn Evening.advance(edit self) {
-  claim @now == old @now + 1 and @score == old @score
+  claim @now == old @now + 1 and @score == old @score and @is_practice == old @is_practice
 
   // The forecast stands until its tick, and then it's recorded, once.
   claim if (old self).forecast() is some(expected) and expected.tick == @now {
@@ -227,6 +244,11 @@ pub fn Evening.advance(edit self) {
       }
   }
 
+  // The usher can't be called off, and no tickle starts once he's on his way.
+  claim if (old self).complainer() is some(neighbor) {
+    @complainer() == neighbor and @building is none
+  }
+
   // No sneeze comes too late for the chart.
   claim if (old self).is_over() { @is_over() and @landings == old @landings }
 
@@ -239,7 +261,7 @@ pub fn Evening.advance(edit self) {
     coming.build()
   } else if @calm_left > 1 {
     @calm_left -= 1
-  } else if @now + 1 < @score.notes.size {
+  } else if @now + 1 < @score.notes.size and @complainer() is none {
     shortest = Int(@score.note_at(@now + 1).movement.shortest_fuse)
     size = @rng.between(sneeze.smallest_first_size, sneeze.largest_first_size)
     @building = Sneeze.new(size, @rng.between(shortest, shortest + 2))

@@ -24,7 +24,7 @@ test "a sneeze that's left alone lands when its fuse runs out" {
 test "the calms last from 10 to 20 ticks, and the tickles start at sizes from 40 to 50" {
   var calms = Set<Int>(), sizes = Set<Int>()
   for seed in 0..20 {
-    var evening = Evening.new(seed)
+    var evening = Evening.new(seed, is_practice: true)
     while not evening.is_over() {
       was_calm = evening.building is none
       evening.advance()
@@ -57,7 +57,7 @@ test "a sneeze that's held past the last note lands in the applause before the e
 // The model keeps its own account of each sneeze, from the moves that were accepted. The steps are
 // repeated until the evening ends, with a tick after each round.
 test "every tickle comes out once, on time and at its exact size" (seed: Int, steps: List<Move?>) {
-  var evening = Evening.new(seed), expected = List<(Int, Int)>()
+  var evening = Evening.new(seed, is_practice: true), expected = List<(Int, Int)>()
   while not evening.is_over() {
     for step in steps.first_items(12) + [none] {
       if step is some(move) {
@@ -103,7 +103,7 @@ test "a good player gets through the evening unheard" (seed: Int) {
 test "a player who does nothing is heard more often than not" {
   var heard = 0, total = 0
   for seed in 0..20 {
-    var evening = Evening.new(seed)
+    var evening = Evening.new(seed, is_practice: true)
     while not evening.is_over() { evening.advance() }
     heard += evening.landings.count(landing => not landing.turned.is_empty())
     total += evening.landings.size
@@ -115,7 +115,7 @@ test "a player who does nothing is heard more often than not" {
 test "breathing alone isn't enough for a perfect evening" {
   var perfect = 0
   for seed in 0..40 {
-    var evening = Evening.new(seed)
+    var evening = Evening.new(seed, is_practice: true)
     while not evening.is_over() {
       if evening.forecast() is some(landing) and not landing.turned.is_empty() {
         _ = evening.attempt(:breathe)
@@ -164,7 +164,7 @@ test "a sneeze under the cymbals scores double, and nobody gets more than they s
 }
 
 test "patience and points agree with the model all evening" (seed: Int, steps: List<Move?>) {
-  var evening = Evening.new(seed)
+  var evening = Evening.new(seed, is_practice: each(false, true))
   while not evening.is_over() {
     for step in steps.first_items(12) + [none] {
       if step is some(move) { _ = evening.attempt(move) } else { evening.advance() }
@@ -175,9 +175,61 @@ test "patience and points agree with the model all evening" (seed: Int, steps: L
   }
 }
 
+test "in concert 0, the duchess calls the usher, who comes ten ticks later" {
+  var evening = Evening.new(0)
+  _ = evening.wait_for_sneeze(9)
+  expect evening.now == 297 and levels(evening.patience) == [14, 0, 42, 42, 0, 42, 84]
+  while not evening.is_over() {
+    expect evening.complainer() == :duchess and evening.building is none
+    evening.advance()
+  }
+
+  expect (evening.now, evening.landings.size, evening.points()) == (307, 9, 44)
+}
+
+test "in concert 8, the touchy duchess holds on with 3, and only practice goes on after that" {
+  is_practice = each(false, true)
+  var evening = Evening.new(8, is_practice)
+  _ = evening.wait_for_sneeze(6)
+  expect evening.patience.left(:duchess) == 3 and evening.complainer() is none
+  expect evening.wait_for_sneeze(7) == (49, 12) and evening.patience.left(:duchess) == 0
+  expect evening.complainer() == if is_practice { none } else { some(Neighbor.duchess) }
+  while not evening.is_over() { evening.advance() }
+  expect evening.landings.size == if is_practice { 17 } else { 7 }
+}
+
+test "an evening is the same as its practice, until somebody runs out of patience" (
+  seed: Int,
+  steps: List<Move?>,
+) {
+  var real = Evening.new(seed), practice = Evening.new(seed, is_practice: true)
+  while not practice.is_over() and not levels(practice.patience).has(0) {
+    expect not real.is_over() and real.complainer() is none
+    if steps.get(real.now % 12) is some(some(move)) {
+      expect real.attempt(move) == practice.attempt(move)
+    }
+
+    real.advance()
+    practice.advance()
+    expect real.building == practice.building and real.landings == practice.landings
+  }
+
+  first_at_zero = levels(practice.patience).find(0)
+  expect real.complainer() == first_at_zero.map(index => Neighbor.all[index])
+  if first_at_zero is not none {
+    for _ in 0..10 {
+      expect not real.is_over()
+      real.advance()
+      expect real.building is none
+    }
+  }
+
+  expect real.is_over() and real.landings == practice.landings
+}
+
 // The checksum covers each note, and each sneeze of a player who does nothing.
 fn checksum_of(concert: Int) -> u32 {
-  var evening = Evening.new(concert)
+  var evening = Evening.new(concert, is_practice: true)
   while not evening.is_over() { evening.advance() }
   crc.crc32(0, "{evening.score.notes} {evening.landings}")
 }

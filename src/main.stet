@@ -1,4 +1,4 @@
-// hold-that-sneeze [--concert N]
+// hold-that-sneeze [--concert N] [--practice]
 //
 // Runs the game on the terminal until the player quits.
 must only panic explicitly
@@ -13,7 +13,8 @@ import ./view
 
 // Nurse a sneeze through a quiet concert.
 data Options {
-  concert: u32?,  // play this concert, and not a random one
+  concert: u32?,   // play this concert, and not a random one
+  practice: Bool,  // nobody calls the usher, and nothing is saved
 }
 
 Options is cli.Cli { concert as "--concert NUMBER" }
@@ -41,7 +42,7 @@ fn run_on_screen(edit app: App) -> ui.Ending {
 
 fn main() -> u8 {
   options = cli.read<Options>("hold-that-sneeze") catch e { return cli.report(e) }
-  var app = App.new(options.concert else u32(Random.below(random_concerts)))
+  var app = App.new(options.concert else u32(Random.below(random_concerts)), options.practice)
   ending = run_on_screen(edit app) catch e {
     return io.report(1, "hold-that-sneeze: can't use the terminal: {e}")
   }

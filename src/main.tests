@@ -21,7 +21,7 @@ test "q quits, and the terminal is put back" {
 
 test "a whole concert ends with its chart" {
   run_as_written()
-  Env.arguments = ["--concert", "7"]
+  Env.arguments = ["--concert", "7"] + each([], ["--practice"])
   Stdin.after(1s, "\r")
   Stdin.after(3500ms, "pbg")
   Stdin.after(3m, "q")

@@ -33,6 +33,18 @@ pub fn Patience.at_start(self, neighbor: Neighbor) -> Level {
   if neighbor == @touchy { touchy_start } else { usual_start }
 }
 
+// The first neighbor in the chart's order who has none left.
+pub fn Patience.first_to_run_out(self) -> Neighbor? {
+  claim (result is none) == every neighbor: Neighbor { @left(neighbor) > 0 }
+  claim if result is some(first) {
+    @left(first) == 0 and every other: Neighbor {
+      if Int(other) < Int(first) { @left(other) > 0 }
+    }
+  }
+
+  Neighbor.all.first_where(neighbor => @left(neighbor) == 0)
+}
+
 // What's left after a sneeze of this size, against this music.
 pub fn Patience.after(self, size: Loudness, music: Loudness) -> Patience {
   claim result.touchy == @touchy

@@ -8,12 +8,12 @@ import ./view
 
 pub data Seat { state: App, session: ui.Session }
 
-pub fn Seat.new(seed: u32) -> Seat {
-  Seat { state: App.new(seed), session: ui.Session.new((80, 24)) }
+pub fn Seat.new(seed: u32, is_practice: Bool = false) -> Seat {
+  Seat { state: App.new(seed, is_practice), session: ui.Session.new((80, 24)) }
 }
 
-pub fn at_first_tickle(seed: u32) -> Seat {
-  var seat = Seat.new(seed)
+pub fn at_first_tickle(seed: u32, is_practice: Bool = false) -> Seat {
+  var seat = Seat.new(seed, is_practice)
   seat.press("\r")
   seat.wait(10)
   seat
@@ -43,8 +43,13 @@ pub fn Seat.screen(edit self) -> Screen { Screen.new(@look()) }
 pub const habits: [Str; 6] = [".", "gggggggg.", "p.", "b.", "pbg.......", "b...g..p........"]
 
 // Plays for this many ticks or until the chart, and checks the screen after every key and tick.
+// It plays twice, since only practice is sure to last until the applause.
 pub fn watch(seed: u32, habit: Str, ticks: Int, check: fn(App, Screen)) {
-  var seat = Seat.new(seed)
+  for is_practice in [false, true] { watch_from(Seat.new(seed, is_practice), habit, ticks, check) }
+}
+
+fn watch_from(take start: Seat, habit: Str, ticks: Int, check: fn(App, Screen)) {
+  var seat = start
   seat.press("\r")
   loop {
     for key in habit.chars {

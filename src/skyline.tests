@@ -20,7 +20,7 @@ test "each column is as tall as its music, or stops under the dashed line if tha
   seed: Int,
   moves: List<Move>,
 ) {
-  var tonight = Evening.new(seed)
+  var tonight = Evening.new(seed, is_practice: true)
   for tick in 0..120 {
     if moves.get(tick / 4) is some(move) { _ = tonight.attempt(move) }
     tonight.advance()
@@ -235,7 +235,7 @@ test "the ▲ stays in view as a sneeze winds up" {
 }
 
 test "the applause keeps its name while it fills the skyline" {
-  var mine = seat.at_first_tickle(7), ticks_filled = 0
+  var mine = seat.at_first_tickle(7, is_practice: true), ticks_filled = 0
   last_note = mine.state.evening.score.notes.size
   while mine.state.evening.now < last_note - 10 { mine.state.advance() }
   while mine.state.phase is :playing {
