@@ -69,6 +69,14 @@ pub fn App.attempt(edit self, move: Move) {
       and if before.is_unstoppable() { after == before } else { not after.is_unstoppable() }
   }
 
+  // So from that point on, no key changes the warning either.
+  claim if old @evening.building is some(before) and before.is_unstoppable() {
+    @evening.threat() == (old @evening).threat()
+  }
+
+  // Only a sneeze can bring the usher.
+  claim @evening.complainer() == (old @evening).complainer()
+
   if @phase is not :playing or @evening.building is none { return }
   refusal = @evening.attempt(move)
   @last_attempt = Attempt { tick: @evening.now, move, refusal }
@@ -97,6 +105,19 @@ pub fn App.advance(edit self) {
       and old @evening.building is some(before)
       and before.is_unstoppable()
   }
+
+  // Nor does the usher. The warning stands until the sneeze lands, and then it comes true, and
+  // nobody calls him without one.
+  claim if old @evening.building is not none and @evening.building is not none {
+    @evening.threat() == (old @evening).threat()
+  }
+
+  claim @evening.complainer()
+    == if @evening.landings != old @evening.landings {
+      (old @evening).threat()
+    } else {
+      (old @evening).complainer()
+    }
 
   if @phase is not :playing { return }
   @evening.advance()

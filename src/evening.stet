@@ -131,6 +131,14 @@ pub fn Evening.complainer(self) -> Neighbor? {
   who_complains(@patience, @is_practice)
 }
 
+// Who will call the usher if the player does nothing more about this sneeze.
+pub fn Evening.threat(self) -> Neighbor? {
+  claim result
+    == if @is_practice or @building is none { none } else { @patience_ahead().first_to_run_out() }
+
+  if @building is none { none } else { who_complains(@patience_ahead(), @is_practice) }
+}
+
 // The player's score. In the code, a `score` is the music.
 pub fn Evening.points(self) -> Size {
   claim result == @landings.sum(landing => landing.points())

@@ -7,8 +7,10 @@ fn check_nose(state: App, seen: Screen) {
   if model.coming(tonight) is some(outcome) {
     check_countdown(seen, outcome, outcome.tick - tonight.now)
     check_gauge(seen, outcome)
-  } else {
+  } else if tonight.is_practice or not model.patience_ahead(state.seed, tonight).has(0) {
     expect seen.lines[15..17] == [" Your nose is calm. For now.", ""]
+  } else {
+    expect seen.lines[15].contains("has called the usher") and seen.lines[17] == ""
   }
 
   check_keys(seen, tonight)

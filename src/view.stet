@@ -9,6 +9,7 @@ import ./nose
 import ./paint
 import ./skyline
 import ./sneeze { Move }
+import ./usher
 
 const move_keys: [(Key, Move); 9] = [
   (:char('p'), :pinch),
@@ -95,7 +96,13 @@ fn draw_foyer(edit stage: Frame) {
 fn draw_concert(edit stage: Frame, state: App) {
   draw_header(edit stage, state)
   skyline.draw(edit stage, 1, state.evening)
-  nose.draw_status(edit stage, 15, state.evening)
+  if state.evening.complainer() is some(neighbor) {
+    usher.draw_complaint(edit stage, 15, neighbor)
+  } else {
+    nose.draw_status(edit stage, 15, state.evening)
+  }
+
+  usher.draw_warning(edit stage, 17, state.evening)
   audience.draw(edit stage, 18, state.evening)
   draw_points(edit stage, 21, state.evening)
   nose.draw_keys(edit stage, 23, state.evening.building)
