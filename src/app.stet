@@ -43,6 +43,23 @@ pub fn App.play(edit self) {
   @phase = :playing
 }
 
+// From the chart, plays the same concert again.
+pub fn App.replay(edit self) {
+  claim never panics
+  claim if old @phase is :review {
+    @phase is :playing
+      and @seed == old @seed
+      and identical(@evening, Evening.new(@seed, old @evening.is_practice))
+      and @last_attempt is none
+  } else {
+    identical(self, old self)
+  }
+
+  if @phase is not :review { return }
+  self = App.new(@seed, @evening.is_practice)
+  @phase = :playing
+}
+
 pub fn App.pause(edit self) {
   claim never panics
   claim @phase == if old @phase is :playing { Phase.paused } else { old @phase }

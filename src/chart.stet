@@ -5,6 +5,7 @@ import ./hall { Neighbor }
 import ./paint { Row }
 import ./score { Source }
 import ./skyline
+import ./usher
 
 // The bars stand on this row, and have the columns from `left` on.
 const floor = 14
@@ -13,14 +14,19 @@ const widest_slot = 7
 
 // A neighbor's bar is scaled down if it would be longer than this, which is all the room that the
 // right-hand column has.
-const longest_tally = 19
+const longest_tally = 13
 
 pub fn draw(edit stage: Frame, tonight: Evening) {
   landings = tonight.landings
   hidden = tonight.sneezes_hidden()
   by_cymbals = tonight.hidden_by_cymbals()
   heard = landings.size - hidden
-  paint.centered(edit stage, 0, verdict(heard, landings.size), paint.strong)
+  if tonight.complainer() is some(neighbor) {
+    headline = "You were shown out. {usher.subject(neighbor)} complained."
+    paint.centered(edit stage, 0, headline, paint.danger)
+  } else {
+    paint.centered(edit stage, 0, verdict(heard, landings.size), paint.strong)
+  }
 
   summary = "{landings.size.with_noun("sneeze", "sneezes")}: {by_cymbals} hidden by cymbals, "
     + "{hidden - by_cymbals} by other sounds, {heard} heard"
@@ -28,6 +34,7 @@ pub fn draw(edit stage: Frame, tonight: Evening) {
 
   draw_sneezes(edit stage, landings)
   draw_legend(edit stage, floor + 2)
+  draw_points(edit stage, floor + 4, tonight)
   draw_neighbors(edit stage, floor + 5, tonight)
 }
 
@@ -79,11 +86,17 @@ fn draw_legend(edit stage: Frame, row: Row) {
   }
 }
 
+fn draw_points(edit stage: Frame, row: Row, tonight: Evening) {
+  label = if tonight.is_practice { "Practice score" } else { "Score" }
+  stage.put(1, row, "{label} {tonight.points()}", paint.strong)
+}
+
 fn draw_neighbors(edit stage: Frame, top: Row, tonight: Evening) {
   full_scale = max(tonight.landings.size, longest_tally)
   for index, neighbor in Neighbor.all {
     times = tonight.times_turned(neighbor)
-    stage.put(1 + index / 4 * 40, top + index % 4, neighbor.title.pad_end(10), paint.plain)
+    label = "{neighbor.title} ({tonight.patience.left(neighbor)})"
+    stage.put(1 + index / 4 * 40, top + index % 4, label.pad_end(16), paint.plain)
     if times == 0 {
       stage.append("never turned", paint.faint)
     } else {
@@ -91,4 +104,6 @@ fn draw_neighbors(edit stage: Frame, top: Row, tonight: Evening) {
       stage.append("■".repeat((times * longest_tally).ceil_div(full_scale)), paint.danger)
     }
   }
+
+  stage.put(41, top + 3, "(patience left)", paint.faint)
 }

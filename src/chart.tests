@@ -25,7 +25,7 @@ fn played(seed: Int, moves: [Move], is_practice: Bool = true) -> Evening {
 }
 
 // Works out what the chart should say from each sneeze's size and tick alone.
-fn check_chart(tonight: Evening) {
+fn check_chart(concert: Int, tonight: Evening) {
   fades = [18, 6, 12, 12, 6, 12, 18]
   var marks = "", heads = List<Text>(), turns = [0; 7]
   for landing in tonight.landings {
@@ -50,6 +50,7 @@ fn check_chart(tonight: Evening) {
       + "{marks.count("✓")} by other sounds, {marks.count("✗")} heard"
   expect lines[14].replace("─", "").trim() == marks
   expect lines[15].words().map(word => "{word}")[1..] == heads
+  left = model.patience_after(concert, model.landed(tonight))
   for index, neighbor in Neighbor.all {
     tally = if turns[index] == 0 {
       "never turned"
@@ -57,11 +58,21 @@ fn check_chart(tonight: Evening) {
       "turned {"{turns[index]}".pad_start(2)} "
     }
 
-    expect text.contains(neighbor.title.pad_end(10) + tally)
+    expect text.contains("{neighbor.title} ({left[index]})".pad_end(16) + tally)
+  }
+
+  expect lines[22].ends_with("(patience left)")
+  label = if tonight.is_practice { "Practice score" } else { "Score" }
+  expect lines[18] == " {label} {model.landed(tonight).sum(outcome => outcome.points())}"
+  if not tonight.is_practice and left.find(0) is some(index) {
+    expect lines[0].trim().starts_with("You were shown out. ")
+      and lines[0].ends_with(" {Neighbor.all[index].title} complained.")
+  } else {
+    expect lines[0].trim() == verdict(heads.size, tonight.landings.size)
   }
 
   check_bars(model.landed(tonight), screen_of(tonight))
-  check_tallies(turns, tonight.landings.size, lines)
+  check_tallies(turns, tonight.landings.size, lines[19..])
 }
 
 // Above each mark are the sneeze's bar and then the music's, equally wide, and nothing else stands
@@ -102,22 +113,23 @@ fn check_tallies(turns: [Int], sneezes: Int, lines: [Str]) {
   for index, neighbor in Neighbor.all {
     line = lines.first_where(line => line.contains(neighbor.title)) else panic("not on the chart")
     after_title = line.cut_text(neighbor.title).1 else ""
-    blocks = after_title.words().get(2) else ""
-    expected = if sneezes <= 19 { turns[index] } else { (turns[index] * 19).ceil_div(sneezes) }
+    blocks = after_title.words().get(3) else ""
+    expected = if sneezes <= 13 { turns[index] } else { (turns[index] * 13).ceil_div(sneezes) }
     expect blocks.count("■") == expected
   }
 }
 
 test "the chart has every sneeze, and everyone who turned" (seed: Int, moves: List<Move>) {
   for is_practice in [false, true] {
-    check_chart(played(seed, moves.first_items(10), is_practice))
+    check_chart(seed, played(seed, moves.first_items(10), is_practice))
   }
 }
 
 test "the chart has room for an evening of sneezes that were all provoked at once" {
-  tonight = played(each(0..50), List.filled(10, Move.glance))
+  concert = each(0..50)
+  tonight = played(concert, List.filled(10, Move.glance))
   expect tonight.landings.size > 20
-  check_chart(tonight)
+  check_chart(concert, tonight)
 }
 
 // However they're played, the first 20,000 concerts have about 30 sneezes at most.
@@ -132,7 +144,7 @@ test "each sneeze has its own two bars, for as many as 36 sneezes" {
 
 test "the review depends on how the evening went" {
   perfect = player.play_well(7)
-  check_chart(perfect)
+  check_chart(7, perfect)
   expect chart_of(perfect).contains("perfect stillness")
   expect chart_of(played(7, [])).contains("concerto for nose")
 }
@@ -167,8 +179,13 @@ test "the legend names every mark and every color" {
 }
 
 test "the chart is what the player sees when the concert ends" {
-  var mine = seat.at_first_tickle(7)
+  var mine = seat.at_first_tickle(7, is_practice: each(false, true))
   while mine.state.phase is :playing { mine.wait(1) }
   expect mine.screen().cells[..23] == screen_of(mine.state.evening).cells[..23]
-  check_chart(mine.state.evening)
+  check_chart(7, mine.state.evening)
+}
+
+test "the headline says who had me shown out" {
+  expect screen_of(played(0, [], is_practice: false)).lines[0].trim()
+    == "You were shown out. The Duchess complained."
 }

@@ -65,6 +65,7 @@ fn handle_keys(edit state: App) {
   }
 
   if ui.is_pressed(:enter) { state.play() }
+  if ui.is_pressed(:char('r')) or ui.is_pressed(:char('R')) { state.replay() }
   if ui.is_pressed(:char(' ')) {
     match state.phase {
       :playing => state.pause()
@@ -127,7 +128,7 @@ fn draw_points(edit stage: Frame, row: Int, tonight: Evening) {
 
 fn draw_review(edit stage: Frame, state: App) {
   chart.draw(edit stage, state.evening)
-  keys = "That was concert {state.seed}.   Enter: another concert   Q: go home"
+  keys = "That was concert {state.seed}.   R: replay   Enter: another concert   Q: go home"
   paint.centered(edit stage, 23, keys, paint.faint)
 }
 

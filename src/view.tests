@@ -98,9 +98,32 @@ test "Enter starts another concert once this one is over" {
   var mine = seat.at_first_tickle(u32.max_value())
   while mine.state.phase is :playing { mine.state.advance() }
   mine.press("pbg ")
-  expect mine.shows("another concert")
+  expect mine.screen().lines[23].trim()
+    == "That was concert 4294967295.   R: replay   Enter: another concert   Q: go home"
   mine.press("\r")
   expect mine.state.seed == 0 and mine.shows("Hidden 0 of 0")
+}
+
+test "R plays the same concert again and Enter the next, with the stakes afresh" {
+  (key, concert) = each(("r", u32(0)), ("R", 0), ("\r", 1))
+  is_practice = each(false, true)
+  var mine = seat.at_first_tickle(0, is_practice)
+  var fresh = seat.at_first_tickle(concert, is_practice)
+  while mine.state.phase is :playing { mine.state.advance() }
+  expect mine.shows("R: replay") and mine.state.evening.points() > 0
+  mine.press(key)
+  mine.wait(10)
+  expect mine.shows("Score 0 ") and mine.screen() == fresh.screen()
+  expect mine.state.seed == concert and mine.state.evening.score == fresh.state.evening.score
+}
+
+test "R does nothing until the chart" {
+  var mine = Seat.new(0)
+  mine.press(each("", "\r", "\r "))
+  mine.wait(12)
+  before = mine.screen()
+  mine.press("rR")
+  expect mine.screen() == before
 }
 
 fn check_header(state: App, seen: Screen) {
