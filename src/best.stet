@@ -1,0 +1,55 @@
+// The best score, and the file that keeps it between runs.
+import io
+import json { Json }
+
+// Saving takes another window a moment, so one that holds the file for this long has stalled.
+const longest_wait = 2s
+
+// A best takes under 60 bytes. This only stops something huge from being read into memory.
+const largest_file = 4096
+
+pub data Best { score: Size, concert: u32 }
+
+Best is Json { is_saved = true }
+
+// What the screen says about the best score.
+pub data Standing { best: Best? = none, is_new: Bool = false, is_unsavable: Bool = false }
+
+// There's no file if the player has no home folder.
+pub fn look_up(file: Path?) -> Standing {
+  claim never uses files except [files.read]
+  claim not result.is_new
+
+  path = file else return Standing { is_unsavable: true }
+  Standing { best: load(path) } catch _ { Standing { is_unsavable: true } }
+}
+
+fn load(path: Path) -> Best? {
+  contents = io.read(path, largest_file) catch io.Error { reason: :missing, .. } { return none }
+  json.decode_saved<Best>(contents)
+}
+
+// Saves the entry if it beats what the file holds now. Other windows wait their turn meanwhile.
+pub fn submit(file: Path?, entry: Best) -> Standing {
+  path = file else return Standing { is_unsavable: true }
+  var standing = Standing {}
+  io.update(path, largest_file, longest_wait, contents => {
+    (kept, outcome) = judge(contents, entry)
+    standing = outcome
+    kept
+  }) catch _ {
+    return Standing { best: look_up(file).best, is_unsavable: true }
+  }
+
+  standing
+}
+
+// Returns what the file should hold next, or fails if what it holds isn't understood.
+fn judge(contents: [u8]?, entry: Best) -> (List<u8>, Standing) {
+  if contents is some(bytes) {
+    saved = json.decode_saved<Best>(bytes)
+    if saved.score >= entry.score { return (copy bytes, Standing { best: saved }) }
+  }
+
+  (json.encode(entry).into_bytes(), Standing { best: entry, is_new: true })
+}

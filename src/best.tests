@@ -1,0 +1,102 @@
+import file_details
+import system { FakeDisk, FakeLog }
+import tasks
+
+with Fs, Disk, FileInfo, FileControl = FakeDisk.new(), Log = FakeLog.new()
+
+const file: Path = "home/best"
+
+fn start_with(contents: Str) { Fs.files["home/best"] = copy contents.bytes }
+
+fn holds(contents: Str) -> Bool { Fs.files.get("home/best") == some(contents.bytes) }
+
+const nine_hundred = `{"score":900,"concert":7}`
+const first = Best { score: 900, concert: 7 }
+
+test "no file means no best, and the first score is a new one" {
+  io.make_folders("home")
+  expect look_up(file) == Standing {} and Fs.files.is_empty()
+  expect submit(file, first) == Standing { best: first, is_new: true }
+  expect holds(nine_hundred) and look_up(file) == Standing { best: first }
+}
+
+test "a tie or a lower score leaves the file as it is" {
+  start_with(nine_hundred + "\n")
+  expect submit(file, Best { score: each(0, 899, 900), concert: 8 }) == Standing { best: first }
+  expect holds(nine_hundred + "\n")
+}
+
+test "one more point is a new best" {
+  start_with(nine_hundred)
+  better = Best { score: 901, concert: 4294967295 }
+  expect submit(file, better) == Standing { best: better, is_new: true }
+  expect look_up(file) == Standing { best: better }
+}
+
+test "a higher score that another window saved meanwhile stands" {
+  start_with(nine_hundred)
+  expect look_up(file).best == first
+  theirs = Best { score: 1200, concert: 3 }
+  _ = submit(file, theirs)
+  expect submit(file, Best { score: 1100, concert: 8 }) == Standing { best: theirs }
+  expect look_up(file).best == theirs
+}
+
+test "a file that isn't understood is left alone" {
+  contents = each(
+    "banana",
+    "",
+    `{"score":900}`,
+    `{"score":-1,"concert":7}`,
+    `{"score":900,"concert":7,"player":"Ada"}`,
+    nine_hundred + "banana",
+    "banana".repeat(1000),
+  )
+  start_with(contents)
+  expect look_up(file) == Standing { is_unsavable: true }
+  expect submit(file, Best { score: 1000, concert: 8 }) == Standing { is_unsavable: true }
+  expect holds(contents)
+}
+
+test "a file that can't be read is left alone" {
+  start_with(nine_hundred)
+  Fs.denied = ["home/best"]
+  expect look_up(file) == Standing { is_unsavable: true }
+  expect submit(file, Best { score: 1000, concert: 8 }) == Standing { is_unsavable: true }
+  expect holds(nine_hundred)
+}
+
+test "if the file can't be written, the old best stands, and no new one is announced" {
+  start_with(nine_hundred)
+  each(file_details.chmod(file, 0o444), file_details.chmod("home", 0o555), { Fs.free_bytes = 0 })
+  expect submit(file, Best { score: 1000, concert: 8 })
+    == Standing { best: first, is_unsavable: true }
+  expect holds(nine_hundred)
+}
+
+test "with no home folder, nothing can be saved" {
+  expect look_up(none) == Standing { is_unsavable: true }
+  expect submit(each(none, some(file)), first) == Standing { is_unsavable: true }
+}
+
+test "windows that finish together leave the highest score" {
+  io.make_folders("home")
+  if each(false, true) { start_with(nine_hundred) }
+  entries = [1100, 1200, 1000].map(score => Best { score, concert: u32(score) })
+  standings = simulate(only: [], () => tasks.map(entries, entry => submit(file, entry)))
+  expect look_up(file).best == entries[1] and standings[1].is_new
+  for index, standing in standings {
+    expect not standing.is_unsavable and standing.is_new == (standing.best == entries[index])
+    expect standing.best is some(best) and best.score >= entries[index].score
+  }
+}
+
+test "a power cut during a save leaves the old best or the new one" {
+  io.make_folders("home")
+  _ = submit(file, first)
+  better = Best { score: 1000, concert: 8 }
+  Disk.power_loss_after = each(0..20)
+  standing = submit(file, better)
+  Disk.restart(each(0..10))
+  expect look_up(file).best == better or look_up(file).best == first and not standing.is_new
+}
