@@ -1,5 +1,7 @@
 // Which screen is up, and what the player can do there.
+import ./best { Best, Standing }
 import ./evening { Evening }
+import ./hall { Neighbor }
 import ./sneeze { Move, Refusal }
 
 pub const tick_time = 200ms
@@ -14,6 +16,7 @@ pub type App {
   pub readonly evening: Evening,
   pub readonly phase: Phase = :foyer,
   pub readonly last_attempt: Attempt? = none,
+  pub readonly standing: Standing = Standing {},
 }
   // The chart is up exactly when the evening is over, and no music plays in the foyer.
   claim (@phase is :review) == @evening.is_over()
@@ -139,6 +142,34 @@ pub fn App.advance(edit self) {
   if @phase is not :playing { return }
   @evening.advance()
   if @evening.is_over() { @phase = :review }
+}
+
+// The evening's score, if it counts toward the best.
+fn App.entry(self) -> Best? {
+  claim (result is not none)
+    == (@evening.is_over()
+      and not @evening.is_practice
+      and every neighbor: Neighbor { @evening.patience.left(neighbor) > 0 })
+  claim if result is some(entry) { entry.score == @evening.points() and entry.concert == @seed }
+
+  if @phase is not :review or @evening.is_practice or @evening.complainer() is not none {
+    return none
+  }
+
+  Best { score: @evening.points(), concert: @seed }
+}
+
+// Finds out what the best score is now, after entering this evening's if it counts.
+pub fn App.update_standing(edit self, best_file: Path?) {
+  claim identical(self, App { ..old self, standing: @standing })
+  claim before best.submit(_, entry) { (old self).entry() == entry }
+  claim if (old self).entry() is not none { best.submit called }
+
+  @standing = if @entry() is some(entry) {
+    best.submit(best_file, entry)
+  } else {
+    best.look_up(best_file)
+  }
 }
 
 // These two are for the claims above, which can't call a method that edits.

@@ -15,6 +15,12 @@ Best is Json { is_saved = true }
 // What the screen says about the best score.
 pub data Standing { best: Best? = none, is_new: Bool = false, is_unsavable: Bool = false }
 
+// There's nothing to say if the best is unknown.
+pub fn Standing.summary(self) -> Text? {
+  if @best is some(best) { return "Best {best.score} (concert {best.concert})" }
+  if @is_unsavable { none } else { "No best score yet" }
+}
+
 // There's no file if the player has no home folder.
 pub fn look_up(file: Path?) -> Standing {
   claim never uses files except [files.read]

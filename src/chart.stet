@@ -1,5 +1,6 @@
 // The end of the evening: each sneeze against its music, and who turned around.
 import extra/tui { Frame, Style }
+import ./best { Standing }
 import ./evening { Evening, Landing }
 import ./hall { Neighbor }
 import ./paint { Row }
@@ -16,7 +17,7 @@ const widest_slot = 7
 // right-hand column has.
 const longest_tally = 13
 
-pub fn draw(edit stage: Frame, tonight: Evening) {
+pub fn draw(edit stage: Frame, tonight: Evening, standing: Standing) {
   landings = tonight.landings
   hidden = tonight.sneezes_hidden()
   by_cymbals = tonight.hidden_by_cymbals()
@@ -35,6 +36,7 @@ pub fn draw(edit stage: Frame, tonight: Evening) {
   draw_sneezes(edit stage, landings)
   draw_legend(edit stage, floor + 2)
   draw_points(edit stage, floor + 4, tonight)
+  append_standing(edit stage, standing)
   draw_neighbors(edit stage, floor + 5, tonight)
 }
 
@@ -89,6 +91,12 @@ fn draw_legend(edit stage: Frame, row: Row) {
 fn draw_points(edit stage: Frame, row: Row, tonight: Evening) {
   label = if tonight.is_practice { "Practice score" } else { "Score" }
   stage.put(1, row, "{label} {tonight.points()}", paint.strong)
+}
+
+fn append_standing(edit stage: Frame, standing: Standing) {
+  if standing.is_new { stage.append("   A new best!", paint.safe) }
+  if standing.summary() is some(summary) { stage.append("   {summary}", paint.plain) }
+  if standing.is_unsavable { stage.append("   Scores can't be saved", paint.danger) }
 }
 
 fn draw_neighbors(edit stage: Frame, top: Row, tonight: Evening) {

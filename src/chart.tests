@@ -6,7 +6,7 @@ import ./sneeze { Move }
 
 fn screen_of(tonight: Evening) -> Screen {
   var stage = Frame.new((80, 24))
-  draw(edit stage, tonight)
+  draw(edit stage, tonight, Standing { is_unsavable: true })
   Screen.new(stage)
 }
 
@@ -63,7 +63,8 @@ fn check_chart(concert: Int, tonight: Evening) {
 
   expect lines[22].ends_with("(patience left)")
   label = if tonight.is_practice { "Practice score" } else { "Score" }
-  expect lines[18] == " {label} {model.landed(tonight).sum(outcome => outcome.points())}"
+  expect lines[18]
+    == " {label} {model.landed(tonight).sum(outcome => outcome.points())}   Scores can't be saved"
   if not tonight.is_practice and left.find(0) is some(index) {
     expect lines[0].trim().starts_with("You were shown out. ")
       and lines[0].ends_with(" {Neighbor.all[index].title} complained.")

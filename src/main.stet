@@ -6,6 +6,7 @@ must only panic explicitly
 import cli
 import io
 import screen_io { ScreenIo }
+import settings
 import terminal
 import extra/term_ui as ui
 import ./app { App }
@@ -26,12 +27,14 @@ const random_concerts = 100_000
 const time_to_stop = 5s
 
 // Takes over the terminal, runs the view until it ends, and then puts the terminal back.
-fn run_on_screen(edit app: App) -> ui.Ending {
+fn run_on_screen(edit app: App, best_file: Path?) -> ui.Ending {
   (ending, received) = terminal.full_screen(time_to_stop, screen => with ScreenIo = screen.io() {
     ui.run(
       edit app,
       ui.Options { uses_mouse: false },
-      (edit draft, edit provider) => with ui.View = edit provider { view.show(edit draft) },
+      (edit draft, edit provider) => with ui.View = edit provider {
+        view.show(edit draft, best_file)
+      },
     )
   })
 
@@ -43,7 +46,9 @@ fn run_on_screen(edit app: App) -> ui.Ending {
 fn main() -> u8 {
   options = cli.read<Options>("hold-that-sneeze") catch e { return cli.report(e) }
   var app = App.new(options.concert else u32(Random.below(random_concerts)), options.practice)
-  ending = run_on_screen(edit app) catch e {
+  best_file = settings.path("HOME/.hold-that-sneeze") catch _ { none }
+  app.update_standing(best_file)
+  ending = run_on_screen(edit app, best_file) catch e {
     return io.report(1, "hold-that-sneeze: can't use the terminal: {e}")
   }
 

@@ -1,9 +1,11 @@
 // These tests run the real main on a fake terminal. Time is simulated, so waiting takes no time.
 import sockets { FakeSignals }
-import system { FakeEnv, FakeLog, FakeStdin, FakeStdout }
+import system { FakeDisk, FakeEnv, FakeLog, FakeStdin, FakeStdout }
 import unix { FakeTerminal }
+import ./player
 
 with Env = FakeEnv.new(),
+  Fs, Disk, FileInfo, FileControl = FakeDisk.new(),
   Log = FakeLog.new(),
   Signals = FakeSignals.new(),
   Stdin = FakeStdin { input: [], stays_open: true },
@@ -27,6 +29,25 @@ test "a whole concert ends with its chart" {
   Stdin.after(3m, "q")
   expect main() == 0
   expect Stdout.out.contains("Lost in the cymbals") and Stdout.out.contains("That was concert 7.")
+}
+
+test "a whole concert saves its score in the home folder, unless it's practice" {
+  run_as_written()
+  is_practice = each(false, true)
+  Env.arguments = if is_practice { ["--concert", "7", "--practice"] } else { ["--concert", "7"] }
+  Env.vars["HOME"] = "/home/ada"
+  io.make_folders("/home/ada")
+  Stdin.after(1s, "\r")
+  for tick, move in player.keys_for(7) { Stdin.after(1100ms + 200ms * tick, move.name[..1]) }
+  Stdin.after(3m, "q")
+  expect main() == 0
+  if is_practice {
+    expect Fs.files.is_empty()
+  } else {
+    expect Fs.files.keys() == ["/home/ada/.hold-that-sneeze"]
+    expect io.read_text("/home/ada/.hold-that-sneeze")
+      == "\{\"score\":{player.play_well(7).points()},\"concert\":7}"
+  }
 }
 
 test "with no number, the concert is a random one" {

@@ -10,13 +10,22 @@ const reaction_ticks = 5
 // What to press on each tick from now, if anything.
 pub type Plan = List<Move?>
 
-pub fn play_well(seed: Int) -> Evening {
-  var tonight = Evening.new(seed)
+pub fn play_well(seed: Int) -> Evening { perform(seed).0 }
+
+// The moves that hide every sneeze of a concert, by their ticks.
+pub fn keys_for(seed: Int) -> Map<Int, Move> { perform(seed).1 }
+
+fn perform(seed: Int) -> (Evening, Map<Int, Move>) {
+  var tonight = Evening.new(seed), moves = Map<Int, Move>()
   while not tonight.is_over() {
     if tonight.building is some(coming) {
       keys = plan(tonight.score, tonight.now, coming) else panic("no way to hide it")
       for key in keys {
-        if key is some(move) { expect tonight.attempt(move) is none }
+        if key is some(move) {
+          expect tonight.attempt(move) is none
+          moves[tonight.now] = move
+        }
+
         tonight.advance()
       }
     }
@@ -25,7 +34,7 @@ pub fn play_well(seed: Int) -> Evening {
     tonight.advance()
   }
 
-  tonight
+  (tonight, moves)
 }
 
 // Finds a way to hide a sneeze, with as few pinches as it can.

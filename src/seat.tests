@@ -6,7 +6,7 @@ import ./screen { Screen }
 import ./sneeze { Move }
 import ./view
 
-pub data Seat { state: App, session: ui.Session }
+pub data Seat { state: App, session: ui.Session, best_file: Path? = none }
 
 pub fn Seat.new(seed: u32, is_practice: Bool = false) -> Seat {
   Seat { state: App.new(seed, is_practice), session: ui.Session.new((80, 24)) }
@@ -20,7 +20,9 @@ pub fn at_first_tickle(seed: u32, is_practice: Bool = false) -> Seat {
 }
 
 pub fn Seat.look(edit self) -> Frame {
-  @session.render((edit provider) => with ui.View = edit provider { view.show(edit @state) })
+  @session.render((edit provider) => with ui.View = edit provider {
+    view.show(edit @state, @best_file)
+  })
 }
 
 pub fn Seat.shows(edit self, text: Str) -> Bool { @look().text().contains(text) }

@@ -37,7 +37,7 @@ const introduction = """
   """
 
 // This runs again after every key or timer, so it changes the state only inside a handler.
-pub fn show(edit state: App) {
+pub fn show(edit state: App, best_file: Path?) {
   ui.with_size((columns, rows) => {
     fits = columns >= paint.columns and rows >= paint.rows
     if fits { handle_keys(edit state) }
@@ -45,6 +45,7 @@ pub fn show(edit state: App) {
     // The concert never goes on where the player can't see it.
     if state.phase is :playing and ui.every("tick", app.tick_time) {
       if fits { state.advance() } else { state.pause() }
+      if state.phase is :review { state.update_standing(best_file) }
     }
 
     if fits {
@@ -127,7 +128,7 @@ fn draw_points(edit stage: Frame, row: Int, tonight: Evening) {
 }
 
 fn draw_review(edit stage: Frame, state: App) {
-  chart.draw(edit stage, state.evening)
+  chart.draw(edit stage, state.evening, state.standing)
   keys = "That was concert {state.seed}.   R: replay   Enter: another concert   Q: go home"
   paint.centered(edit stage, 23, keys, paint.faint)
 }

@@ -1,0 +1,99 @@
+// Which evenings count toward the best score, and what the chart says about it.
+import system { FakeDisk }
+import ./player
+import ./seat { Seat }
+
+with Fs, Disk, FileInfo, FileControl = FakeDisk.new()
+
+const best_file: Path = "best"
+
+fn save(points: Int, concert: u32) {
+  Fs.files["best"] = "\{\"score\":{points},\"concert\":{concert}}".into_bytes()
+}
+
+fn saved() -> Best? { best.look_up(best_file).best }
+
+// Plays concert 7 up to its last tick: well for this many sneezes, and then not at all.
+fn before_chart(is_practice: Bool = false, good_sneezes: Int = 99) -> Seat {
+  var mine = Seat { ..Seat.new(7, is_practice), best_file }
+  mine.state.update_standing(best_file)
+  mine.press("\r")
+  keys = player.keys_for(7)
+  while not after_tick(mine.state.evening).is_over() {
+    if keys.get(mine.state.evening.now) is some(move)
+        and mine.state.evening.landings.size < good_sneezes {
+      mine.state.attempt(move)
+    }
+
+    mine.state.advance()
+  }
+
+  mine
+}
+
+fn last_tick(edit mine: Seat) -> Text {
+  mine.wait(1)
+  mine.screen().lines[18].trim()
+}
+
+fn full_marks() -> Size { player.play_well(7).points() }
+
+test "a new best is saved as the chart appears, and is announced for as long as that's up" {
+  points = full_marks()
+  if each(false, true) { save(points - 1, 3) }
+  before = saved()
+  var mine = before_chart()
+  expect saved() == before
+  for _ in 0..3 {
+    expect last_tick(edit mine) == "Score {points}   A new best!   Best {points} (concert 7)"
+    expect saved() == Best { score: points, concert: 7 }
+    mine.press("pbg ")
+  }
+
+  mine.press("r")
+  while mine.state.phase is :playing { mine.wait(1) }
+  expect mine.screen().lines[18].ends_with("   Best {points} (concert 7)")
+    and not mine.shows("new best")
+}
+
+test "a tie or a higher score stands, even if another window saved it during the concert" {
+  theirs = full_marks() + each(0, 100)
+  save(each(1, theirs), 3)
+  var mine = before_chart()
+  save(theirs, 3)
+  expect last_tick(edit mine) == "Score {full_marks()}   Best {theirs} (concert 3)"
+  expect saved() == Best { score: theirs, concert: 3 }
+}
+
+test "being shown out doesn't count, and nor does practice" {
+  is_practice = each(false, true)
+  var mine = before_chart(is_practice, good_sneezes: if is_practice { 99 } else { 2 })
+  has_best = each(false, true)
+  if has_best { save(1, 3) }
+  line = last_tick(edit mine)
+  expect mine.state.evening.points() > 100 and mine.shows("shown out") != is_practice
+  expect line.ends_with(if has_best { "   Best 1 (concert 3)" } else { "   No best score yet" })
+  expect not line.contains("new best") and Fs.changes_tried == 0
+}
+
+test "leaving on the last tick saves nothing" {
+  var mine = before_chart()
+  mine.press("q")
+  expect mine.session.has_quit() and Fs.files.is_empty()
+}
+
+test "with a file that isn't understood, every chart says that scores can't be saved" {
+  Fs.files["best"] = copy "banana".bytes
+  var mine = before_chart(each(false, true), good_sneezes: each(0, 99))
+  expect last_tick(edit mine)
+    .ends_with("core {mine.state.evening.points()}   Scores can't be saved")
+  expect Fs.files.get("best") == some("banana".bytes)
+}
+
+test "a score that can't be written is shown beside the old best" {
+  save(1, 4294967295)
+  Fs.free_bytes = 0
+  var mine = before_chart()
+  expect last_tick(edit mine)
+    == "Score {full_marks()}   Best 1 (concert 4294967295)   Scores can't be saved"
+}
