@@ -50,6 +50,18 @@ test "a whole concert saves its score in the home folder, unless it's practice" 
   }
 }
 
+test "the opening screen has the best score, if the file is understood" {
+  run_as_written()
+  is_understood = each(false, true)
+  contents = if is_understood { `{"score":900,"concert":12}` } else { "banana" }
+  Env.vars["HOME"] = "/home/ada"
+  Fs.files["/home/ada/.hold-that-sneeze"] = copy contents.bytes
+  Stdin.after(1s, "q")
+  expect main() == 0 and Stdout.out.contains("take your seat")
+  expect Stdout.out.contains("Best 900 (concert 12)") == is_understood
+  expect not Stdout.out.contains("No best") and Fs.changes_tried == 0
+}
+
 test "with no number, the concert is a random one" {
   run_as_written()
   Random.below.answer_next(54321)

@@ -34,6 +34,9 @@ const introduction = """
     G or ←   Glance at the lights   a little sooner
 
   Past the point of no return, nothing can stop it.
+
+  A hidden sneeze scores its size, or double under the cymbals. Whoever
+  hears one loses patience, and the touchy neighbor starts with less.
   """
 
 // This runs again after every key or timer, so it changes the state only inside a handler.
@@ -79,7 +82,7 @@ fn handle_keys(edit state: App) {
 fn draw(state: App) -> Frame {
   var stage = Frame.new((paint.columns, paint.rows))
   match state.phase {
-    :foyer => draw_foyer(edit stage)
+    :foyer => draw_foyer(edit stage, state)
     :playing | :paused => draw_concert(edit stage, state)
     :review => draw_review(edit stage, state)
   }
@@ -87,12 +90,23 @@ fn draw(state: App) -> Frame {
   stage
 }
 
-fn draw_foyer(edit stage: Frame) {
-  paint.centered(edit stage, 3, "H O L D   T H A T   S N E E Z E", paint.strong)
-  paint.centered(edit stage, 5, "▁▁▂▁▂▃▄▃▂▁▁▂▁▁█▄▂▁▁▂▁▂▃▂▁▁▃▅▇▇▃▂▁", paint.faint)
-  for index, line in introduction.lines() { stage.put(6, 8 + index, line, paint.plain) }
-  paint.centered(edit stage, 20, "Press Enter to take your seat", paint.safe)
-  paint.centered(edit stage, 21, "Space pauses, and Q leaves", paint.faint)
+fn draw_foyer(edit stage: Frame, state: App) {
+  paint.centered(edit stage, 1, "H O L D   T H A T   S N E E Z E", paint.strong)
+  paint.centered(edit stage, 2, "▁▁▂▁▂▃▄▃▂▁▁▂▁▁█▄▂▁▁▂▁▂▃▂▁▁▃▅▇▇▃▂▁", paint.faint)
+  for index, line in introduction.lines() { stage.put(6, 4 + index, line, paint.plain) }
+  stakes = if state.evening.is_practice {
+    "This is practice: you can't be shown out, and nothing is saved."
+  } else {
+    "If anyone runs out, the usher shows you out, and your score won't count."
+  }
+
+  stage.put(6, 17, stakes, paint.plain)
+  if state.standing.summary() is some(summary) {
+    paint.centered(edit stage, 19, summary, paint.strong)
+  }
+
+  paint.centered(edit stage, 21, "Press Enter to take your seat", paint.safe)
+  paint.centered(edit stage, 22, "Space pauses, and Q leaves", paint.faint)
 }
 
 fn draw_concert(edit stage: Frame, state: App) {

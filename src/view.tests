@@ -12,19 +12,29 @@ test "the concert waits for Enter or Space" {
   expect mine.shows("II. Adagio") and mine.shows("calm") and mine.state.evening.now == 3
 }
 
-test "the foyer says what each key does" {
+test "the foyer says what each key does, and what's at stake" {
   var mine = Seat.new(1)
-  expect mine.screen().lines[13..22].map(line => line.trim()).join("\n") == """
+  expect mine.screen().lines[9..23].map(line => line.trim()).join("\n") == """
     P or ↑   Pinch your nose        much later, and bigger
     B or →   Breathe slowly         a little later, and bigger
     G or ←   Glance at the lights   a little sooner
 
     Past the point of no return, nothing can stop it.
 
+    A hidden sneeze scores its size, or double under the cymbals. Whoever
+    hears one loses patience, and the touchy neighbor starts with less.
+    If anyone runs out, the usher shows you out, and your score won't count.
+
+    No best score yet
 
     Press Enter to take your seat
     Space pauses, and Q leaves
     """
+}
+
+test "the foyer says if it's practice" {
+  var mine = Seat.new(1, is_practice: true)
+  expect mine.shows("This is practice") and not mine.shows("usher")
 }
 
 test "a pause covers nothing that the player steers by" {
