@@ -52,6 +52,23 @@ pub fn submit(file: Path?, entry: Best) -> Standing {
 
 // Returns what the file should hold next, or fails if what it holds isn't understood.
 fn judge(contents: [u8]?, entry: Best) -> (List<u8>, Standing) {
+  // The saved best never goes down: the file stays as it is, unless it held a lower score.
+  claim if succeeds and contents is some(bytes) {
+    any json.decode_saved<Best>(source) returned saved {
+      source == bytes
+        and if entry.score > saved.score {
+          result.1.is_new
+        } else {
+          result.0 == bytes and result.1 == Standing { best: saved }
+        }
+    }
+  }
+
+  claim if contents is none { succeeds and result.1.is_new }
+
+  // A new best is announced only if it's what the file will hold.
+  claim if succeeds and result.1.is_new { json.spells(result.0, entry) and result.1.best == entry }
+
   if contents is some(bytes) {
     saved = json.decode_saved<Best>(bytes)
     if saved.score >= entry.score { return (copy bytes, Standing { best: saved }) }

@@ -23,6 +23,12 @@ pub spec fn hears(neighbor: Neighbor, landing: Landing, music: Score) -> Bool {
   neighbor.loudness_of(landing.size) > music.note_at(landing.tick).loudness
 }
 
+// And what a sneeze scores, from the same two things.
+spec fn earned(landing: Landing, music: Score) -> Int {
+  if Neighbor.all.any(neighbor => hears(neighbor, landing, music)) { return 0 }
+  if music.note_at(landing.tick).source is :cymbals { 2 * landing.size } else { landing.size }
+}
+
 pub fn Landing.points(self) -> Size {
   claim result == match (@turned.is_empty(), @note.source) {
     (true, :cymbals) => 2 * @size
@@ -58,9 +64,9 @@ pub type Evening {
   claim every index in 1..@landings.size { @landings[index - 1].tick < @landings[index].tick }
 
   // While there's music, the next tickle is due 10 to 20 ticks after the last sneeze.
-  // Once the usher has been called, there are no more.
-  claim if who_complains(@patience, @is_practice) is not none {
-    @building is none and not @landings.is_empty()
+  // Once the usher has been called there are no more, and whoever called him heard the last one.
+  claim if who_complains(@patience, @is_practice) is some(neighbor) {
+    @building is none and @landings.last() is some(last) and last.turned.has(neighbor)
   } else if @building is none and @now < @score.notes.size {
     @calm_left > 0 and 10 <= @now + @calm_left - last_sneeze(@landings) <= 20
   }
@@ -141,7 +147,9 @@ pub fn Evening.threat(self) -> Neighbor? {
 
 // The player's score. In the code, a `score` is the music.
 pub fn Evening.points(self) -> Size {
-  claim result == @landings.sum(landing => landing.points())
+  claim result == @landings.sum(landing => earned(landing, @score))
+
+  proof sum_same(@landings, landing => landing.points(), landing => earned(landing, @score))
 
   @landings.sum(landing => landing.points())
 }

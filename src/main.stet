@@ -10,7 +10,12 @@ import settings
 import terminal
 import extra/term_ui as ui
 import ./app { App }
+import ./best
 import ./view
+
+// The only thing that's ever written is the score of an evening that counts.
+claim never uses files except [files.read, best.submit]
+claim never uses best.submit except [App.update_standing]
 
 // Nurse a sneeze through a quiet concert.
 data Options {
