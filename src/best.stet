@@ -1,4 +1,5 @@
 // The best score, and the file that keeps it between runs.
+import file_details
 import io
 import json { Json }
 
@@ -31,14 +32,19 @@ pub fn look_up(file: Path?) -> Standing {
 }
 
 fn load(path: Path) -> Best? {
-  contents = io.read(path, largest_file) catch io.Error { reason: :missing, .. } { return none }
-  json.decode_saved<Best>(contents)
+  // A plain read would wait forever on a named pipe.
+  opened = file_details.open_regular_file(path) catch io.Error { reason: :missing, .. } {
+    return none
+  }
+
+  json.decode_saved<Best>(opened.read_all(largest_file))
 }
 
 // Saves the entry if it beats what the file holds now. Other windows wait their turn meanwhile.
 pub fn submit(file: Path?, entry: Best) -> Standing {
   path = file else return Standing { is_unsavable: true }
-  var standing = Standing {}
+  var standing = look_up(file)
+  if standing.is_unsavable { return standing }
   io.update(path, largest_file, longest_wait, contents => {
     (kept, outcome) = judge(contents, entry)
     standing = outcome

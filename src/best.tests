@@ -1,4 +1,3 @@
-import file_details
 import system { FakeDisk, FakeLog }
 import tasks
 
@@ -64,6 +63,13 @@ test "a file that can't be read is left alone" {
   expect look_up(file) == Standing { is_unsavable: true }
   expect submit(file, Best { score: 1000, concert: 8 }) == Standing { is_unsavable: true }
   expect holds(nine_hundred)
+}
+
+test "a folder or a pipe in the file's place holds nothing up" {
+  io.make_folders("home")
+  each(io.make_folders(file), file_details.make_pipe(file, 0o644))
+  expect look_up(file) == Standing { is_unsavable: true }
+  expect submit(file, first) == Standing { is_unsavable: true }
 }
 
 test "if the file can't be written, the old best stands, and no new one is announced" {
