@@ -51,3 +51,6 @@ None.
 - With no best yet, any evening that counts is a new best, even with a score of 0.
 - Every chart reads the best score afresh, even in practice or after the usher. An empty file isn't
   understood. A score that couldn't be saved isn't announced as a new best.
+- That the file can't be written only shows when an evening that counts tries to save. A save gives
+  up if another window holds the file for 2 s.
+- On the chart, a neighbor's bar has a block for each turn, and is scaled down past 13 sneezes.
