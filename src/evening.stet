@@ -149,8 +149,6 @@ pub fn Evening.threat(self) -> Neighbor? {
 pub fn Evening.points(self) -> Size {
   claim result == @landings.sum(landing => earned(landing, @score))
 
-  proof sum_same(@landings, landing => landing.points(), landing => earned(landing, @score))
-
   @landings.sum(landing => landing.points())
 }
 
