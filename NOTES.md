@@ -1,7 +1,10 @@
 # Notes
 
 ## Open questions
-None.
+- May F skip over the point of no return? The ticket "Skip the waiting" has it pass 10 ticks, and
+  stop only for a tickle or the chart. But rule 3 says that no key can bring that point on at once,
+  and the ticket doesn't name the rule, so it's kept: a skip stops 2 ticks short of the point. To
+  skip straight through, rules 3 and 8 would need an exception for F.
 
 ## Rules that must always hold
 1. A neighbor turns around exactly when my sneeze, at their seat, is louder than the music on that
@@ -17,11 +20,18 @@ None.
    me throughout, from that sneeze's point of no return at the latest.
 9. Each sneeze costs and earns exactly what the screen forecast, once.
 10. My saved best never goes down.
+11. With the same moves on the same ticks, an evening ends with the same chart and score, however
+    much of it I skipped.
 
 ## Other rules
 - A tick is 0.2 s. The point of no return is 4 ticks before the sneeze, and moves with it. It's a
   moment, and not a size.
 - A glance is refused if it would leave that point less than 2 ticks away.
+- F lets 10 ticks pass at once, just as if I had sat through them. It stops early on the tick that
+  a tickle starts, at the chart, or 2 ticks before the point of no return, which is the notice that
+  a glance leaves. For those 2 ticks it's dim and does nothing, and from the point on it works again.
+- F works only while the concert is playing, and is dim in a pause. It doesn't restart the beat, so
+  the next tick comes when it would have anyway.
 - A sneeze lasts one tick, and loses 6 for each row and each seat that it crosses. The music is
   equally loud at every seat.
 - A tickle starts at a size of 40 to 50, and 10 to 20 ticks after the last sneeze. None starts in
