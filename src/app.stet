@@ -6,6 +6,9 @@ import ./sneeze { Move, Refusal }
 
 pub const tick_time = 200ms
 
+// A skip lets this many ticks pass, unless something on the way stops it.
+const skip_ticks = 10
+
 pub type Phase = foyer | playing | paused | review
 
 // The player's latest move, for the screen to comment on.
@@ -142,6 +145,23 @@ pub fn App.advance(edit self) {
   if @phase is not :playing { return }
   @evening.advance()
   if @evening.is_over() { @phase = :review }
+}
+
+// The last ticks before the point of no return can't be skipped, so that it's always seen coming.
+pub fn App.can_skip(self) -> Bool {
+  if @phase is not :playing { return false }
+  coming = @evening.building else return true
+  coming.is_unstoppable() or coming.no_return_in() > sneeze.least_notice
+}
+
+// Lets several ticks pass at once, but none after a tickle has started.
+pub fn App.skip(edit self) {
+  for _ in 0..skip_ticks {
+    if not @can_skip() { return }
+    was_calm = @evening.building is none
+    @advance()
+    if was_calm and @evening.building is not none { return }
+  }
 }
 
 // The evening's score, if it counts toward the best.

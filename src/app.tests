@@ -13,13 +13,13 @@ fn save(points: Int, concert: u32) {
 
 fn saved() -> Best? { best.look_up(best_file).best }
 
-// Plays concert 7 up to its last tick: well for this many sneezes, and then not at all.
-fn before_chart(is_practice: Bool = false, good_sneezes: Int = 99) -> Seat {
+// Plays concert 7 almost to its end: well for this many sneezes, and then not at all.
+fn before_chart(is_practice: Bool = false, good_sneezes: Int = 99, ticks_left: Int = 1) -> Seat {
   var mine = Seat { ..Seat.new(7, is_practice), best_file }
   mine.state.update_standing(best_file)
   mine.press("\r")
   keys = player.keys_for(7)
-  while not after_tick(mine.state.evening).is_over() {
+  while not is_over_in(mine.state.evening, ticks_left) {
     if keys.get(mine.state.evening.now) is some(move)
         and mine.state.evening.landings.size < good_sneezes {
       mine.state.attempt(move)
@@ -29,6 +29,12 @@ fn before_chart(is_practice: Bool = false, good_sneezes: Int = 99) -> Seat {
   }
 
   mine
+}
+
+fn is_over_in(take tonight: Evening, ticks: Int) -> Bool {
+  var later = tonight
+  for _ in 0..ticks { later.advance() }
+  later.is_over()
 }
 
 fn last_tick(edit mine: Seat) -> Text {
@@ -96,4 +102,55 @@ test "a score that can't be written is shown beside the old best" {
   var mine = before_chart()
   expect last_tick(edit mine)
     == "Score {full_marks()}   Best 1 (concert 4294967295)   Scores can't be saved"
+}
+
+test "a skip to the chart saves a new best, which F there leaves announced" {
+  points = full_marks()
+  var mine = before_chart(ticks_left: 3)
+  end = mine.state.evening.now + 3
+  for _ in 0..2 {
+    mine.press(each("f", "ff"))
+    expect mine.state.evening.now == end
+    expect mine.shows("Score {points}   A new best!   Best {points} (concert 7)")
+  }
+
+  var next = Seat { ..Seat.new(1), best_file }
+  next.state.update_standing(best_file)
+  expect next.shows("take your seat") and next.shows("Best {points} (concert 7)")
+}
+
+test "a skip to the chart is saved even if the next key leaves it at once" {
+  var mine = before_chart(ticks_left: 3)
+  mine.press(each("fr", "f\r", "fq"))
+  expect saved() == Best { score: full_marks(), concert: 7 }
+}
+
+test "a skip while the usher is on his way brings the chart, and saves nothing" {
+  var mine = Seat { ..seat.at_first_tickle(0), best_file }
+  mine.wait_until(300)
+  expect mine.shows("The Duchess has called the usher")
+  mine.press("f")
+  expect mine.shows("You were shown out") and mine.shows("9 sneezes") and mine.shows("Score 44 ")
+  chart = mine.screen()
+  mine.press("f")
+  expect mine.screen() == chart and mine.state.evening.now == 307 and Fs.changes_tried == 0
+}
+
+test "practice with skips has the same chart as without, and saves nothing" {
+  var patient = Seat { ..seat.at_first_tickle(8, is_practice: true), best_file }
+  while patient.state.phase is :playing { patient.wait(1) }
+
+  var hasty = Seat { ..seat.at_first_tickle(8, is_practice: true), best_file }
+  for _ in 0..11 {
+    while hasty.state.evening.building is none { hasty.wait(1) }
+    start = hasty.state.evening.now
+    hasty.press("f")
+    expect hasty.state.evening.now == start + 10
+    while hasty.state.evening.building is not none { hasty.wait(1) }
+  }
+
+  hasty.wait_until(560)
+  hasty.press("f")
+  expect hasty.shows("17 sneezes") and hasty.shows("Practice score 44 ")
+  expect hasty.screen() == patient.screen() and Fs.changes_tried == 0
 }

@@ -39,6 +39,8 @@ pub fn Seat.wait(edit self, ticks: Int) {
   }
 }
 
+pub fn Seat.wait_until(edit self, tick: Int) { @wait(tick - @state.evening.now) }
+
 pub fn Seat.screen(edit self) -> Screen { Screen.new(@look()) }
 
 // Ways to play, as keys to type over and over. A dot waits for a tick.

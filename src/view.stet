@@ -43,13 +43,16 @@ const introduction = """
 pub fn show(edit state: App, best_file: Path?) {
   ui.with_size((columns, rows) => {
     fits = columns >= paint.columns and rows >= paint.rows
+    was_playing = state.phase is :playing
     if fits { handle_keys(edit state) }
 
     // The concert never goes on where the player can't see it.
     if state.phase is :playing and ui.every("tick", app.tick_time) {
       if fits { state.advance() } else { state.pause() }
-      if state.phase is :review { state.update_standing(best_file) }
     }
+
+    // Either a tick or a skip may have brought the chart.
+    if was_playing and state.phase is :review { state.update_standing(best_file) }
 
     if fits {
       ui.canvas((edit frame) => {
@@ -68,6 +71,7 @@ fn handle_keys(edit state: App) {
     if ui.is_pressed(key) { state.attempt(move) }
   }
 
+  if ui.is_pressed(:char('f')) or ui.is_pressed(:char('F')) { state.skip() }
   if ui.is_pressed(:enter) { state.play() }
   if ui.is_pressed(:char('r')) or ui.is_pressed(:char('R')) { state.replay() }
   if ui.is_pressed(:char(' ')) {

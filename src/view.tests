@@ -1,4 +1,5 @@
 import extra/tui { Style }
+import ./hall { Neighbor }
 import ./model
 import ./screen { Screen }
 import ./seat { Seat }
@@ -206,11 +207,12 @@ test "no key but Q works in a window that's too small" {
   var mine = seat.at_first_tickle(1)
   before = mine.state.evening.forecast()
   mine.session.resize(each((79, 24), (80, 23)))
-  mine.press("pbg")
+  mine.press("pbgf")
   mine.wait(1)
   mine.press(each("\r", " "))
   expect mine.shows("needs a window of 80 by 24") and mine.state.phase is :paused
   expect mine.state.evening.forecast() == before and not mine.session.has_quit()
+  expect mine.state.evening.now == 10
   mine.press(each("q", "Q"))
   expect mine.session.has_quit()
 }
@@ -220,4 +222,90 @@ test "a larger window has the same picture in its middle" {
   small = mine.screen()
   mine.session.resize((100, 30))
   expect mine.screen().cells[3..27].map(row => copy row[10..90]) == small.cells
+}
+
+test "F stops where a tickle starts, and otherwise skips two seconds" {
+  key = each("f", "F")
+  var mine = Seat.new(0)
+  mine.press("\r")
+  mine.wait(4)
+  mine.press(key)
+  expect mine.state.evening.now == 10 and mine.shows("Size 44 ")
+  expect mine.shows("Point of no return in 3.2s") and mine.shows("Sneeze in 4.0s")
+  mine.press(key)
+  expect mine.state.evening.now == 20 and mine.shows("Size 44 ")
+  expect mine.shows("Point of no return in 1.2s") and mine.shows("Sneeze in 2.0s")
+}
+
+test "a sneeze that falls due in a skip lands on its own tick, at its usual cost" {
+  var mine = seat.at_first_tickle(0)
+  mine.wait_until(28)
+  mine.press("f")
+  tonight = copy mine.state.evening
+  expect tonight.now == 38 and tonight.landings.map(landing => landing.tick) == [30]
+  expect mine.shows("Heads turned 7")
+  expect Neighbor.all.map(neighbor => Int(tonight.patience.left(neighbor)))
+    == [76, 134, 140, 140, 134, 140, 146]
+  mine.press("f")
+  expect mine.state.evening.now == 42 and mine.shows("Size 41 ")
+}
+
+test "a skip runs down the wait between pinches, and leaves the sneeze where it was put" {
+  var mine = seat.at_first_tickle(7)
+  mine.press("pf")
+  expect mine.state.evening.now == 20 and mine.shows("Size 56 ")
+  expect mine.screen().style_of(23, " P ") == Style { reverse: true }
+  mine.press("f")
+  expect mine.state.evening.now == 30 and mine.shows("Sneeze in 2.4s")
+  mine.wait_until(41)
+  expect mine.shows("Hidden 0 of 0")
+  mine.wait(1)
+  expect mine.shows("Lost in the cymbals") and mine.shows("Score 112 ")
+}
+
+// Concert 0's first point of no return is on tick 26.
+test "a skip stops two ticks short of the point of no return, and works again from there on" {
+  start = each(10..30)
+  var mine = seat.at_first_tickle(0)
+  mine.wait_until(start)
+  mine.press("f")
+  expect mine.state.evening.now == match start {
+    15..=24 => 24
+    25 => 25
+    else => start + 10
+  }
+}
+
+test "however often and late in a tick F is pressed, there's still time to move the sneeze" {
+  var mine = seat.at_first_tickle(0)
+  mine.session.advance(199ms)
+  mine.press("ffffffff")
+  mine.session.advance(200ms)
+  mine.press("ffffffff")
+  expect mine.shows("Point of no return in 0.2s")
+  mine.press("p")
+  expect mine.shows("Size 52 ")
+}
+
+test "after a skip, the music keeps its beat" {
+  var mine = seat.at_first_tickle(0)
+  mine.session.advance(150ms)
+  mine.press("f")
+  for step in 0..20 {
+    expect mine.state.evening.now == 20 + (step + 3) / 4
+    mine.session.advance(50ms)
+    _ = mine.look()
+  }
+}
+
+test "F does nothing in the foyer or in a pause" {
+  var mine = Seat.new(0)
+  mine.press("fF")
+  mine.wait(3)
+  expect mine.shows("take your seat") and mine.state.evening.now == 0
+  mine.press("\r")
+  mine.wait(12)
+  mine.press(" fF")
+  mine.wait(3)
+  expect mine.shows("Paused") and mine.state.evening.now == 12
 }
