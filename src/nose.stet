@@ -67,14 +67,20 @@ pub fn draw_comment(edit stage: Frame, row: Int, state: App) {
   paint.centered(edit stage, row, comment(latest.move, latest.refusal), style)
 }
 
-// A move that wouldn't work now is dimmed.
-pub fn draw_keys(edit stage: Frame, row: Int, building: Sneeze?) {
+// A key that wouldn't work now is dimmed.
+pub fn draw_keys(edit stage: Frame, row: Int, state: App) {
   stage.put(0, row, " ", paint.plain)
   for move in Move.all {
-    works = building is some(coming) and coming.refusal(move) is none
-    stage.append(" {key_name(move)} ", Style { reverse: true, dim: not works })
-    stage.append(" {move} {effect(move)}   ", Style { dim: not works })
+    works = state.evening.building is some(coming) and coming.refusal(move) is none
+    append_key(edit stage, key_name(move), "{move} {effect(move)}   ", works)
   }
+
+  append_key(edit stage, "F", "skip", state.can_skip())
+}
+
+fn append_key(edit stage: Frame, name: Str, label: Str, works: Bool) {
+  stage.append(" {name} ", Style { reverse: true, dim: not works })
+  stage.append(" {label}", Style { dim: not works })
 }
 
 fn effect(move: Move) -> Text {

@@ -14,6 +14,7 @@ fn check_nose(state: App, seen: Screen) {
   }
 
   check_keys(seen, tonight)
+  check_skip_key(seen, state)
 }
 
 fn check_countdown(seen: Screen, outcome: Outcome, due_in: Int) {
@@ -50,7 +51,8 @@ fn check_gauge(seen: Screen, outcome: Outcome) {
 
 // A key is lit exactly if pressing it would move the sneeze.
 fn check_keys(seen: Screen, tonight: Evening) {
-  expect seen.lines[23] == "  P  pinch +2.0s size+8    B  breathe +0.6s size+6    G  glance -0.4s"
+  expect seen.lines[23]
+    == "  P  pinch +2.0s size+8    B  breathe +0.6s size+6    G  glance -0.4s    F  skip"
   for (move, key) in [(Move.pinch, " P "), (:breathe, " B "), (:glance, " G ")] {
     var trial = tonight
     _ = trial.attempt(move)
@@ -58,6 +60,15 @@ fn check_keys(seen: Screen, tonight: Evening) {
     expect seen.style_of(23, key) == Style { reverse: true, dim: is_useless }
     expect seen.style_of(23, move.name) == Style { dim: is_useless }
   }
+}
+
+// F is lit exactly if pressing it would move the music on.
+fn check_skip_key(seen: Screen, state: App) {
+  var trial = state
+  trial.skip()
+  is_useless = trial.evening.now == state.evening.now
+  expect seen.style_of(23, " F ") == Style { reverse: true, dim: is_useless }
+  expect seen.style_of(23, " skip") == Style { dim: is_useless }
 }
 
 test "the forecast, the gauge and the keys are right all evening" {

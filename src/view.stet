@@ -32,6 +32,8 @@ const introduction = """
     P or ↑   Pinch your nose        much later, and bigger
     B or →   Breathe slowly         a little later, and bigger
     G or ←   Glance at the lights   a little sooner
+    F        Skip two seconds       free, and stops at a new tickle or
+                                    just before the point of no return
 
   Past the point of no return, nothing can stop it.
 
@@ -95,22 +97,22 @@ fn draw(state: App) -> Frame {
 }
 
 fn draw_foyer(edit stage: Frame, state: App) {
-  paint.centered(edit stage, 1, "H O L D   T H A T   S N E E Z E", paint.strong)
-  paint.centered(edit stage, 2, "▁▁▂▁▂▃▄▃▂▁▁▂▁▁█▄▂▁▁▂▁▂▃▂▁▁▃▅▇▇▃▂▁", paint.faint)
-  for index, line in introduction.lines() { stage.put(6, 4 + index, line, paint.plain) }
+  paint.centered(edit stage, 0, "H O L D   T H A T   S N E E Z E", paint.strong)
+  paint.centered(edit stage, 1, "▁▁▂▁▂▃▄▃▂▁▁▂▁▁█▄▂▁▁▂▁▂▃▂▁▁▃▅▇▇▃▂▁", paint.faint)
+  for index, line in introduction.lines() { stage.put(6, 3 + index, line, paint.plain) }
   stakes = if state.evening.is_practice {
     "This is practice: you can't be shown out, and nothing is saved."
   } else {
     "If anyone runs out, the usher shows you out, and your score won't count."
   }
 
-  stage.put(6, 17, stakes, paint.plain)
+  stage.put(6, 18, stakes, paint.plain)
   if state.standing.summary() is some(summary) {
-    paint.centered(edit stage, 19, summary, paint.strong)
+    paint.centered(edit stage, 20, summary, paint.strong)
   }
 
-  paint.centered(edit stage, 21, "Press Enter to take your seat", paint.safe)
-  paint.centered(edit stage, 22, "Space pauses, and Q leaves", paint.faint)
+  paint.centered(edit stage, 22, "Press Enter to take your seat", paint.safe)
+  paint.centered(edit stage, 23, "Space pauses, and Q leaves", paint.faint)
 }
 
 fn draw_concert(edit stage: Frame, state: App) {
@@ -125,7 +127,7 @@ fn draw_concert(edit stage: Frame, state: App) {
   usher.draw_warning(edit stage, 17, state.evening)
   audience.draw(edit stage, 18, state.evening)
   draw_points(edit stage, 21, state.evening)
-  nose.draw_keys(edit stage, 23, state.evening.building)
+  nose.draw_keys(edit stage, 23, state)
   if state.phase is :paused {
     paint.centered(edit stage, 22, "Paused. Space resumes, and Q leaves.", paint.strong)
   } else if audience.fresh_landing(state.evening) is some(landing) {

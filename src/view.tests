@@ -15,10 +15,12 @@ test "the concert waits for Enter or Space" {
 
 test "the foyer says what each key does, and what's at stake" {
   var mine = Seat.new(1)
-  expect mine.screen().lines[9..23].map(line => line.trim()).join("\n") == """
+  expect mine.screen().lines[8..24].map(line => line.trim()).join("\n") == """
     P or ↑   Pinch your nose        much later, and bigger
     B or →   Breathe slowly         a little later, and bigger
     G or ←   Glance at the lights   a little sooner
+    F        Skip two seconds       free, and stops at a new tickle or
+    just before the point of no return
 
     Past the point of no return, nothing can stop it.
 
@@ -44,7 +46,10 @@ test "a pause covers nothing that the player steers by" {
   mine.press(" ")
   after = mine.screen()
   expect after.lines[22].trim() == "Paused. Space resumes, and Q leaves."
-  expect after.cells[..22] == before.cells[..22] and after.cells[23] == before.cells[23]
+  expect after.cells[..22] == before.cells[..22] and after.lines[23] == before.lines[23]
+
+  // The last 8 cells are F's, which dims.
+  expect after.cells[23][..72] == before.cells[23][..72]
 }
 
 test "each key does what the screen advertises" {
@@ -298,14 +303,17 @@ test "after a skip, the music keeps its beat" {
   }
 }
 
-test "F does nothing in the foyer or in a pause" {
+test "F does nothing in the foyer, or in a pause, where it's dim" {
   var mine = Seat.new(0)
   mine.press("fF")
   mine.wait(3)
   expect mine.shows("take your seat") and mine.state.evening.now == 0
   mine.press("\r")
   mine.wait(12)
-  mine.press(" fF")
+  mine.press(" ")
+  expect mine.screen().style_of(23, " F ") == Style { reverse: true, dim: true }
+  expect mine.screen().style_of(23, " skip") == screen.dim
+  mine.press("fF")
   mine.wait(3)
   expect mine.shows("Paused") and mine.state.evening.now == 12
 }

@@ -32,6 +32,7 @@ fn main() {
   wait_for(terminal, edit screen, "take your seat")
   terminal.add("\r".bytes)
   wait_for(terminal, edit screen, "Point of no return in")
+  wait_for(terminal, edit screen, "F  skip")  // This ends in the screen's very last cell.
   terminal.add("p".bytes)
   wait_for(terminal, edit screen, "You pinch your nose")
   terminal.add("q".bytes)
