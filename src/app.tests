@@ -1,7 +1,10 @@
 // Which evenings count toward the best score, and what the chart says about it.
 import system { FakeDisk }
+import ./evening { Landing }
+import ./patience { Patience }
 import ./player
 import ./seat { Seat }
+import ./sneeze { Sneeze }
 
 with Fs, Disk, FileInfo, FileControl = FakeDisk.new()
 
@@ -153,4 +156,74 @@ test "practice with skips has the same chart as without, and saves nothing" {
   hasty.press("f")
   expect hasty.shows("17 sneezes") and hasty.shows("Practice score 44 ")
   expect hasty.screen() == patient.screen() and Fs.changes_tried == 0
+}
+
+// Plays a whole evening by a habit that may skip, beside one with the same moves on the same
+// ticks and no skips. The two have to agree after every key, and on the chart.
+fn check_skips(seed: u32, is_practice: Bool, habit: Str) {
+  var hasty = Seat.new(seed, is_practice)
+  hasty.press("\r")
+  var patient = copy hasty.state
+  while hasty.state.phase is :playing {
+    for key in habit.chars {
+      if key == 'f' {
+        hasty.press("f")
+        wait_out_skip(edit patient)
+      } else if Move.all.first_where(move => move.name.starts_with("{key}")) is some(move) {
+        hasty.state.attempt(move)
+        patient.attempt(move)
+      } else {
+        hasty.state.advance()
+        patient.advance()
+      }
+
+      expect progress(hasty.state) == progress(patient)
+    }
+  }
+
+  var unskipped = Seat { ..Seat.new(seed), state: patient }
+  hasty.state.update_standing(none)
+  unskipped.state.update_standing(none)
+  expect hasty.screen() == unskipped.screen()
+}
+
+fn progress(state: App) -> (Phase, Size, Sneeze?, List<Landing>, Patience) {
+  tonight = state.evening
+  (state.phase, tonight.now, tonight.building, tonight.landings, tonight.patience)
+}
+
+// Sits through as many ticks as a skip should take.
+fn wait_out_skip(edit state: App) {
+  ticks = if state.evening.building is some(coming) and coming.due_in > 4 {
+    (coming.due_in - 6).clamp(0, 10)
+  } else {
+    10
+  }
+
+  was_calm = state.evening.building is none
+  for _ in 0..ticks {
+    state.advance()
+    if was_calm and state.evening.building is not none { return }
+  }
+}
+
+type Step = tick | skip | pinch | breathe | glance
+
+test "however much is skipped, the same moves make the same evening" {
+  habit = each("f.", "ffff.", "pf.", "fbf.", "ggggggggf.", "f..p...f.g")
+  check_skips(each(u32(0), 7), each(false, true), habit)
+}
+
+test "however much is skipped, the same moves make the same evening, for any player" (
+  seed: u32,
+  is_practice: Bool,
+  steps: List<Step>,
+) {
+  keys = steps.first_items(12).map(step => match step {
+    :tick => "."
+    :skip => "f"
+    else => step.name[..1]
+  })
+
+  check_skips(seed, is_practice, keys.join("") + "f.")
 }
