@@ -149,6 +149,10 @@ pub fn App.advance(edit self) {
 
 // The last ticks before the point of no return can't be skipped, so that it's always seen coming.
 pub fn App.can_skip(self) -> Bool {
+  claim result
+    == (@phase is :playing
+      and not (@evening.building is some(coming) and coming.no_return_in() is 1 | 2))
+
   if @phase is not :playing { return false }
   coming = @evening.building else return true
   coming.is_unstoppable() or coming.no_return_in() > sneeze.least_notice
@@ -156,7 +160,55 @@ pub fn App.can_skip(self) -> Bool {
 
 // Lets several ticks pass at once, but none after a tickle has started.
 pub fn App.skip(edit self) {
-  for _ in 0..skip_ticks {
+  claim never panics
+
+  // It leaves everything just as sitting through those ticks would have.
+  claim identical(self, after_ticks(old self, @evening.now - old @evening.now))
+
+  // It works exactly when the screen says so, and only these three things cut it short.
+  claim if (old self).can_skip() {
+    1 <= @evening.now - old @evening.now <= 10
+      and (@evening.now == old @evening.now + 10
+        or @phase is :review
+        or (old @evening.building is none and @evening.building is not none)
+        or (@evening.building is some(coming) and coming.no_return_in() == 2))
+  } else {
+    identical(self, old self)
+  }
+
+  // It stops on a tickle's first tick.
+  claim if old @evening.building is none and @evening.building is not none {
+    after_ticks(old self, @evening.now - old @evening.now - 1).evening.building is none
+      and @evening.landings == old @evening.landings
+  }
+
+  // It doesn't bring on the point of no return, or change the sneeze that's short of it.
+  claim if old @evening.building is some(before) and not before.is_unstoppable() {
+    @evening.building is some(after)
+      and after.no_return_in() >= min(before.no_return_in(), 2)
+      and @evening.forecast() == (old @evening).forecast()
+  }
+
+  // So the only sneeze that can land is the one that was forecast, and already past that point.
+  claim if @evening.landings != old @evening.landings {
+    (old @evening).forecast() is some(expected)
+      and @evening.landings == old @evening.landings + [expected]
+      and old @evening.building is some(before)
+      and before.is_unstoppable()
+  }
+
+  // And nobody calls the usher without a warning.
+  claim @evening.complainer()
+    == if @evening.landings != old @evening.landings {
+      (old @evening).threat()
+    } else {
+      (old @evening).complainer()
+    }
+
+  for passed in 0..skip_ticks {
+    invariant @evening.now == old @evening.now + passed
+    invariant identical(self, after_ticks(old self, passed))
+
     if not @can_skip() { return }
     was_calm = @evening.building is none
     @advance()
@@ -192,7 +244,7 @@ pub fn App.update_standing(edit self, best_file: Path?) {
   }
 }
 
-// These two are for the claims above, which can't call a method that edits.
+// These are for the claims above, which can't call a method that edits.
 fn after_move(take tonight: Evening, move: Move) -> Evening {
   var after = tonight
   _ = after.attempt(move)
@@ -203,4 +255,14 @@ fn after_tick(take tonight: Evening) -> Evening {
   var after = tonight
   after.advance()
   after
+}
+
+fn after_waiting(take state: App) -> App {
+  var after = state
+  after.advance()
+  after
+}
+
+spec fn after_ticks(state: App, ticks: Int) -> App {
+  if ticks <= 0 { state } else { after_waiting(after_ticks(state, ticks - 1)) }
 }
