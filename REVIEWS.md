@@ -34,3 +34,37 @@ I read the code and its claims, and played the built program on a terminal.
   warning. You've already settled that the game needn't guess whether anyone is watching.
 
 Not tried: a power cut, a window that stalls as it saves, and a file whose permissions deny access.
+
+## 2027-01-08, a second look at the same code (1f63447)
+**No bug found.** The three questions above are still open.
+
+### For the owner to decide
+Both are gaps that NOTES.md names, and both can cost a player a best score.
+1. **A best score is lost if another window stalls as it saves.** The best was 900. I stopped one
+   window partway through saving 1029, and finished with 1141 in another. That chart said "Scores
+   can't be saved". The first window then went on and saved 1029, so the higher score was gone, though
+   the file was writable again. Should a save that gave up be tried again?
+2. **The opening screen doesn't warn that scores can't be saved.** With a read-only file or home
+   folder, it shows "Best 900 (concert 3)" as usual. With a file that can't be read or understood, it
+   just leaves that line out. I only found out on the chart, after scoring 1029, and the chart names
+   neither the file nor the reason. The ticket asked for no more. Should the warning come before play?
+
+### What I tried
+All of it was on the built program, on a terminal.
+- **The screen against the rules.** A script played 90 evenings by the screen alone, well and badly,
+  going on with R and Enter, and worked out patience and points for itself. It agreed with the forecast
+  of all 1,064 sneezes, the warnings, the charts and the saved file. That took in 28 ushers, 19 new
+  bests, practice, and sizes up to 96.
+- **The last tick before the chart.** A pause, a small window, Ctrl-Z, a frozen terminal, thousands
+  of Spaces, and Space, F, Enter, R or Q typed during a stall. The best was saved every time.
+- **Permissions.** A file that's read-only, unreadable or private, and a home folder that can't be
+  written, listed or entered. Also a home folder that's relative or reached through a link, and a file
+  with a hard link, a byte-order mark, reordered fields or values of the wrong type.
+- **A save that's cut off.** SIGKILL, or a disk error, at each sync and at the rename, and SIGTERM,
+  SIGHUP or Ctrl-C during a slow sync. The file always held the old best or the new one. After a kill,
+  the next run could save, and cleared away what was left.
+- **Terminals and shells.** Dumb, vt100, 16 colors and NO_COLOR. Keypad Enter, both codes for the
+  arrows, and stray control keys and bytes. Starting in the background, `bg` and `fg`, resizing while
+  suspended, pipes, and odd options. A stall just before the point of no return cost one tick.
+
+Not tried: a real power cut, and a home folder on a network disk.
