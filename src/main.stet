@@ -48,7 +48,7 @@ fn run_on_screen(edit app: App, best_file: Path?) -> ui.Ending {
   ending
 }
 
-fn main() -> u8 {
+pub fn main() -> u8 {
   options = cli.read<Options>("hold-that-sneeze") catch e { return cli.report(e) }
   var app = App.new(options.concert else u32(Random.below(random_concerts)), options.practice)
   best_file = settings.path("HOME/.hold-that-sneeze") catch _ { none }
