@@ -1,5 +1,8 @@
 // Which evenings count toward the best score, and what the chart says about it.
+import file_details
+import io
 import system { FakeDisk }
+import tasks
 import ./evening { Landing }
 import ./patience { Patience }
 import ./player
@@ -105,6 +108,72 @@ test "a score that can't be written is shown beside the old best" {
   var mine = before_chart()
   expect last_tick(edit mine)
     == "Score {full_marks()}   Best 1 (concert 4294967295)   Scores can't be saved"
+}
+
+fn warnings(edit mine: Seat) -> List<Text> {
+  mine.screen().lines.filter(line => line.contains("can't be saved")).map(line => "{line.trim()}")
+}
+
+test "whatever keeps the best from being read, the opening screen and every chart say what" {
+  var file: Path? = best_file
+  unreadable = "~/.hold-that-sneeze can't be read"
+  not_understood = "~/.hold-that-sneeze isn't understood"
+  (_, reason) = each(
+    ({ file = none }, "no home folder is set"),
+    (io.make_folders(best_file), unreadable),
+    (file_details.make_pipe(best_file, 0o644), unreadable),
+    (
+      {
+        save(900, 3)
+        file_details.chmod(best_file, 0o200)
+      },
+      unreadable,
+    ),
+    (io.save(best_file, ""), not_understood),
+    (io.save(best_file, `{"score":900}`), not_understood),
+    (io.save(best_file, `{"score":900,"concert":3}`.pad_end(5000)), not_understood),
+  )
+  (is_practice, good_sneezes) = each((false, 99), (false, 0), (true, 99))
+  changes = Fs.changes_tried
+
+  var arriving = Seat.new(u32.max_value(), is_practice)
+  arriving.state.update_standing(file)
+  expect warnings(edit arriving) == ["Scores can't be saved: {reason}"]
+
+  var mine = Seat { ..before_chart(is_practice, good_sneezes), best_file: file }
+  mine.wait(1)
+  expect warnings(edit mine) == ["Scores can't be saved: {reason}"]
+  expect not arriving.shows("No best") and not mine.shows("best") and Fs.changes_tried == changes
+}
+
+test "whatever else stops a save, the chart says that the file can't be written" {
+  save(900, 3)
+  each(file_details.chmod(best_file, 0o444), file_details.chmod(".", 0o555), { Fs.free_bytes = 0 })
+  var arriving = Seat.new(7)
+  arriving.state.update_standing(best_file)
+  expect arriving.shows("Best 900 (concert 3)") and warnings(edit arriving).is_empty()
+
+  var mine = before_chart()
+  expect last_tick(edit mine) == "Score {full_marks()}   Best 900 (concert 3)"
+  expect warnings(edit mine) == ["Scores can't be saved: ~/.hold-that-sneeze can't be written"]
+}
+
+test "the file is busy if another window holds it for over two seconds" {
+  save(900, 3)
+  is_too_long = each(false, true)
+  var mine = before_chart()
+  _ = tasks.all(
+    () => {
+      _ = tasks.sleep(1s)
+      mine.wait(1)
+    },
+    () => io.update(best_file, _ => {
+      _ = tasks.sleep(if is_too_long { 3500ms } else { 2500ms })
+      copy `{"score":950,"concert":3}`.bytes
+    }),
+  )
+  expect mine.shows("Scores can't be saved: ~/.hold-that-sneeze is busy") == is_too_long
+  expect mine.shows("A new best!") != is_too_long
 }
 
 test "a skip to the chart saves a new best, which F there leaves announced" {
