@@ -59,8 +59,10 @@
 - A face gets crosser at two thirds and one third of what that neighbor started with, and at 0.
 - In practice, a neighbor at 0 gets patience back like anyone else. R and Enter stay in practice.
 - With no best yet, any evening that counts is a new best, even with a score of 0.
-- Every chart reads the best score afresh, even in practice or after the usher. An empty file isn't
-  understood. A score that couldn't be saved isn't announced as a new best.
-- That the file can't be written only shows when an evening that counts tries to save. A save gives
-  up if another window holds the file for 2 s.
+- Every chart reads the best score afresh, even in practice or after the usher. A score that
+  couldn't be saved isn't announced as a new best.
+- "Scores can't be saved" has one reason: no home folder is set, or the file can't be read (also a
+  folder or a pipe), isn't understood (also empty, or over 4,096 bytes), is busy (another window held
+  it for 2 s) or can't be written (any other failed save, as in a home folder that doesn't exist).
+  On the chart, the warning takes the place of the legend's row for the music.
 - On the chart, a neighbor's bar has a block for each turn, and is scaled down past 13 sneezes.

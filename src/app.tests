@@ -6,6 +6,7 @@ import tasks
 import ./evening { Landing }
 import ./patience { Patience }
 import ./player
+import ./screen
 import ./seat { Seat }
 import ./sneeze { Sneeze }
 
@@ -97,8 +98,8 @@ test "leaving on the last tick saves nothing" {
 test "with a file that isn't understood, every chart says that scores can't be saved" {
   Fs.files["best"] = copy "banana".bytes
   var mine = before_chart(each(false, true), good_sneezes: each(0, 99))
-  expect last_tick(edit mine)
-    .ends_with("core {mine.state.evening.points()}   Scores can't be saved")
+  expect last_tick(edit mine).ends_with("core {mine.state.evening.points()}")
+  expect mine.shows("Scores can't be saved: ~/.hold-that-sneeze isn't understood")
   expect Fs.files.get("best") == some("banana".bytes)
 }
 
@@ -106,8 +107,9 @@ test "a score that can't be written is shown beside the old best" {
   save(1, 4294967295)
   Fs.free_bytes = 0
   var mine = before_chart()
-  expect last_tick(edit mine)
-    == "Score {full_marks()}   Best 1 (concert 4294967295)   Scores can't be saved"
+  expect last_tick(edit mine) == "Score {full_marks()}   Best 1 (concert 4294967295)"
+  expect mine.screen().style_of(17, "Scores can't be saved: ~/.hold-that-sneeze can't be written")
+    == screen.red
 }
 
 fn warnings(edit mine: Seat) -> List<Text> {

@@ -13,13 +13,27 @@ pub data Best { score: Size, concert: u32 }
 
 Best is Json { is_saved = true }
 
+// Why scores can't be saved.
+pub table Trouble | reason: LogLine {
+  no_home         | "no home folder is set"
+  unreadable      | "~/.hold-that-sneeze can't be read"
+  not_understood  | "~/.hold-that-sneeze isn't understood"
+  busy            | "~/.hold-that-sneeze is busy"
+  unwritable      | "~/.hold-that-sneeze can't be written"
+}
+
 // What the screen says about the best score.
-pub data Standing { best: Best? = none, is_new: Bool = false, is_unsavable: Bool = false }
+pub data Standing { best: Best? = none, is_new: Bool = false, trouble: Trouble? = none }
 
 // There's nothing to say if the best is unknown.
 pub fn Standing.summary(self) -> Text? {
   if @best is some(best) { return "Best {best.score} (concert {best.concert})" }
-  if @is_unsavable { none } else { "No best score yet" }
+  if @trouble is none { "No best score yet" } else { none }
+}
+
+pub fn Standing.warning(self) -> Text? {
+  trouble = try @trouble
+  "Scores can't be saved: {trouble.reason}"
 }
 
 // There's no file if the player has no home folder.
@@ -27,8 +41,13 @@ pub fn look_up(file: Path?) -> Standing {
   claim never uses files except [files.read]
   claim not result.is_new
 
-  path = file else return Standing { is_unsavable: true }
-  Standing { best: load(path) } catch _ { Standing { is_unsavable: true } }
+  path = file else return Standing { trouble: :no_home }
+  Standing { best: load(path) } catch e {
+    match e {
+      json.Error(_) | io.Error { reason: :too_large, .. } => Standing { trouble: :not_understood }
+      io.Error(_) => Standing { trouble: :unreadable }
+    }
+  }
 }
 
 fn load(path: Path) -> Best? {
@@ -42,15 +61,21 @@ fn load(path: Path) -> Best? {
 
 // Saves the entry if it beats what the file holds now. Other windows wait their turn meanwhile.
 pub fn submit(file: Path?, entry: Best) -> Standing {
-  path = file else return Standing { is_unsavable: true }
-  var standing = look_up(file)
-  if standing.is_unsavable { return standing }
+  path = file else return Standing { trouble: :no_home }
+  var standing = look_up(file), had_turn = false
+  if standing.trouble is not none { return standing }
   io.update(path, largest_file, longest_wait, contents => {
+    had_turn = true
     (kept, outcome) = judge(contents, entry)
     standing = outcome
     kept
-  }) catch _ {
-    return Standing { best: look_up(file).best, is_unsavable: true }
+  }) catch e {
+    // The system can call a file busy too, but only another window keeps this one from its turn.
+    is_busy = not had_turn and e is io.Error { reason: :busy, .. }
+    standing = look_up(file)
+    if standing.trouble is none {
+      standing.trouble = if is_busy { :busy } else { :unwritable }
+    }
   }
 
   standing

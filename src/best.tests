@@ -52,37 +52,45 @@ test "a file that isn't understood is left alone" {
     "banana".repeat(1000),
   )
   start_with(contents)
-  expect look_up(file) == Standing { is_unsavable: true }
-  expect submit(file, Best { score: 1000, concert: 8 }) == Standing { is_unsavable: true }
+  expect look_up(file) == Standing { trouble: :not_understood }
+  expect submit(file, Best { score: 1000, concert: 8 }) == Standing { trouble: :not_understood }
   expect holds(contents)
 }
 
 test "a file that can't be read is left alone" {
   start_with(nine_hundred)
   Fs.denied = ["home/best"]
-  expect look_up(file) == Standing { is_unsavable: true }
-  expect submit(file, Best { score: 1000, concert: 8 }) == Standing { is_unsavable: true }
+  expect look_up(file) == Standing { trouble: :unreadable }
+  expect submit(file, Best { score: 1000, concert: 8 }) == Standing { trouble: :unreadable }
   expect holds(nine_hundred)
 }
 
 test "a folder or a pipe in the file's place holds nothing up" {
   io.make_folders("home")
   each(io.make_folders(file), file_details.make_pipe(file, 0o644))
-  expect look_up(file) == Standing { is_unsavable: true }
-  expect submit(file, first) == Standing { is_unsavable: true }
+  expect look_up(file) == Standing { trouble: :unreadable }
+  expect submit(file, first) == Standing { trouble: :unreadable }
 }
 
 test "if the file can't be written, the old best stands, and no new one is announced" {
   start_with(nine_hundred)
-  each(file_details.chmod(file, 0o444), file_details.chmod("home", 0o555), { Fs.free_bytes = 0 })
+  each(
+    file_details.chmod(file, 0o444),
+    file_details.chmod("home", 0o555),
+    { Fs.free_bytes = 0 },
+    Disk.publish.answer_next(:failed(:busy)),
+  )
   expect submit(file, Best { score: 1000, concert: 8 })
-    == Standing { best: first, is_unsavable: true }
+    == Standing { best: first, trouble: :unwritable }
   expect holds(nine_hundred)
 }
 
 test "with no home folder, nothing can be saved" {
-  expect look_up(none) == Standing { is_unsavable: true }
-  expect submit(each(none, some(file)), first) == Standing { is_unsavable: true }
+  expect look_up(none) == Standing { trouble: :no_home }
+  expect submit(none, first) == Standing { trouble: :no_home }
+
+  // This one is set, but doesn't exist.
+  expect submit(file, first) == Standing { trouble: :unwritable }
 }
 
 test "windows that finish together leave the highest score" {
@@ -92,9 +100,24 @@ test "windows that finish together leave the highest score" {
   standings = simulate(only: [], () => tasks.map(entries, entry => submit(file, entry)))
   expect look_up(file).best == entries[1] and standings[1].is_new
   for index, standing in standings {
-    expect not standing.is_unsavable and standing.is_new == (standing.best == entries[index])
+    expect standing.trouble is none and standing.is_new == (standing.best == entries[index])
     expect standing.best is some(best) and best.score >= entries[index].score
   }
+}
+
+test "a file that's spoiled while a save waits its turn isn't understood" {
+  start_with(nine_hundred)
+  (standing, _) = tasks.all(
+    () => {
+      _ = tasks.sleep(1s)
+      submit(file, Best { score: 1000, concert: 8 })
+    },
+    () => io.update(file, _ => {
+      _ = tasks.sleep(2s)
+      copy "banana".bytes
+    }),
+  )
+  expect standing == Standing { trouble: :not_understood } and holds("banana")
 }
 
 test "a power cut during a save leaves the old best or the new one" {

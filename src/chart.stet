@@ -34,7 +34,13 @@ pub fn draw(edit stage: Frame, tonight: Evening, standing: Standing) {
   paint.centered(edit stage, 1, summary, paint.plain)
 
   draw_sneezes(edit stage, landings)
-  draw_legend(edit stage, floor + 2)
+  draw_sneeze_legend(edit stage, floor + 2)
+  if standing.warning() is some(warning) {
+    stage.put(1, floor + 3, warning, paint.danger)
+  } else {
+    draw_music_legend(edit stage, floor + 3)
+  }
+
   draw_points(edit stage, floor + 4, tonight)
   append_standing(edit stage, standing)
   draw_neighbors(edit stage, floor + 5, tonight)
@@ -78,11 +84,14 @@ fn draw_sneezes(edit stage: Frame, landings: [Landing]) {
   }
 }
 
-fn draw_legend(edit stage: Frame, row: Row) {
+fn draw_sneeze_legend(edit stage: Frame, row: Row) {
   stage.put(1, row, "Left bar: sneeze  ", paint.faint)
   stage.append("★ hidden by cymbals  ✓ by other sounds  ", paint.safe)
   stage.append("✗ heard", paint.danger)
-  stage.put(1, row + 1, "Right bar: music  ", paint.faint)
+}
+
+fn draw_music_legend(edit stage: Frame, row: Row) {
+  stage.put(1, row, "Right bar: music  ", paint.faint)
   for source in Source.all {
     stage.append("■{source} ", Style { color: skyline.color_of(source) })
   }
@@ -96,7 +105,6 @@ fn draw_points(edit stage: Frame, row: Row, tonight: Evening) {
 fn append_standing(edit stage: Frame, standing: Standing) {
   if standing.is_new { stage.append("   A new best!", paint.safe) }
   if standing.summary() is some(summary) { stage.append("   {summary}", paint.plain) }
-  if standing.is_unsavable { stage.append("   Scores can't be saved", paint.danger) }
 }
 
 fn draw_neighbors(edit stage: Frame, top: Row, tonight: Evening) {

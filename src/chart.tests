@@ -4,9 +4,9 @@ import ./screen { Cell, Screen }
 import ./seat
 import ./sneeze { Move }
 
-fn screen_of(tonight: Evening) -> Screen {
+fn screen_of(tonight: Evening, standing: Standing = Standing { trouble: :no_home }) -> Screen {
   var stage = Frame.new((80, 24))
-  draw(edit stage, tonight, Standing { is_unsavable: true })
+  draw(edit stage, tonight, standing)
   Screen.new(stage)
 }
 
@@ -63,8 +63,8 @@ fn check_chart(concert: Int, tonight: Evening) {
 
   expect lines[22].ends_with("(patience left)")
   label = if tonight.is_practice { "Practice score" } else { "Score" }
-  expect lines[18]
-    == " {label} {model.landed(tonight).sum(outcome => outcome.points())}   Scores can't be saved"
+  expect lines[17] == " Scores can't be saved: no home folder is set"
+  expect lines[18] == " {label} {model.landed(tonight).sum(outcome => outcome.points())}"
   if not tonight.is_practice and left.find(0) is some(index) {
     expect lines[0].trim().starts_with("You were shown out. ")
       and lines[0].ends_with(" {Neighbor.all[index].title} complained.")
@@ -170,7 +170,7 @@ test "each review has its share of heard sneezes" {
 }
 
 test "the legend names every mark and every color" {
-  seen = screen_of(played(7, []))
+  seen = screen_of(played(7, []), Standing {})
   expect seen.lines[16] == " Left bar: sneeze  ★ hidden by cymbals  ✓ by other sounds  ✗ heard"
   expect seen.style_of(16, "✓ by") == screen.green and seen.style_of(16, "✗ heard") == screen.red
   expect seen.lines[2].starts_with(" loud") and seen.lines[13].starts_with(" soft")

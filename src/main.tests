@@ -62,6 +62,27 @@ test "the opening screen has the best score, if the file is understood" {
   expect not Stdout.out.contains("No best") and Fs.changes_tried == 0
 }
 
+test "the opening screen warns of what reading the file shows, and leaving it does nothing" {
+  run_as_written()
+  Env.vars["HOME"] = "/home/ada"
+  io.make_folders("/home/ada")
+  (_, line) = each(
+    ({ _ = Env.vars.swap_remove("HOME") }, "Scores can't be saved: no home folder is set"),
+    ({ Env.vars["HOME"] = "" }, "Scores can't be saved: no home folder is set"),
+    (
+      io.make_folders("/home/ada/.hold-that-sneeze"),
+      "Scores can't be saved: ~/.hold-that-sneeze can't be read",
+    ),
+    ({}, "No best score yet"),
+  )
+  Env.arguments = each([], ["--practice"])
+  changes = Fs.changes_tried
+  Stdin.after(1s, "q")
+  expect main() == 0 and Stdout.out.contains(line)
+  expect Stdout.out.contains("can't be saved") != Stdout.out.contains("No best")
+  expect Log.lines.is_empty() and Fs.changes_tried == changes
+}
+
 test "with no number, the concert is a random one" {
   run_as_written()
   Random.below.answer_next(54321)

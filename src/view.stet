@@ -107,7 +107,9 @@ fn draw_foyer(edit stage: Frame, state: App) {
   }
 
   stage.put(6, 18, stakes, paint.plain)
-  if state.standing.summary() is some(summary) {
+  if state.standing.warning() is some(warning) {
+    paint.centered(edit stage, 20, warning, paint.danger)
+  } else if state.standing.summary() is some(summary) {
     paint.centered(edit stage, 20, summary, paint.strong)
   }
 
