@@ -1,23 +1,49 @@
 // These tests run the whole program in terminal windows, on a simulated machine whose files they
 // change while it runs.
+import file_details
+import io
+import tasks
 import extra/tui
 import server/scenarios { HostProcess }
+import ./app { App }
 import ./main
+import ./sneeze { Move }
 
-const best_file = "/home/ada/.hold-that-sneeze"
+const best_file: Path = "/home/ada/.hold-that-sneeze"
 
-// The keys of the good evening, and their ticks. In concert 7, it scores 1007.
-const good_keys: List<(Text, List<Int>)> = [
-  ("p", [15, 61, 106, 187, 192, 287, 367, 372, 377, 460]),
-  ("b", [193, 425, 426]),
-  ("g", [194, 288, 334, 378, 427]),
+// The moves of the good evening, and their ticks. In concert 7, it scores 1007.
+const good_moves: List<(Move, List<Int>)> = [
+  (:pinch, [15, 61, 106, 187, 192, 287, 367, 372, 377, 460]),
+  (:breathe, [193, 425, 426]),
+  (:glance, [194, 288, 334, 378, 427]),
 ]
 
 // Runs a scene in which the best score's file starts with these contents.
 fn at_home(contents: Str, scene: fn()) {
   scenarios.run(main.main, autostart: false, settings: ["HOME=/home/ada"], () => {
-    scenarios.write_file(best_file, contents)
+    scenarios.write_file(best_file.display(), contents)
     scene()
+  })
+}
+
+fn record(score: Int, concert: Int) -> Text { "\{\"score\":{score},\"concert\":{concert}}" }
+
+fn holds(contents: Str) -> Bool { scenarios.read_file(best_file.display()) == some(contents) }
+
+fn set_mode(mode: Int) {
+  scenarios.main_host()
+    .run_function(() => file_details.chmod(best_file, mode) catch e { panic("{e}") })
+}
+
+// Plays another window, which holds the file for five minutes before it saves these contents.
+fn stall_in_saving(contents: Str) {
+  scenarios.main_host().run_function(() => {
+    io.update(best_file, _ => {
+      _ = tasks.sleep(5m)
+      copy contents.bytes
+    }) catch e {
+      panic("{e}")
+    }
   })
 }
 
@@ -36,20 +62,52 @@ fn Window.shows(self, text: Str) -> Bool {
   pane.frame(0).text().contains(text)
 }
 
-// Plays from the opening screen to the chart.
-fn Window.play_good_evening(self) {
-  @process.type_text("\r")
-  scenarios.wait(100ms)
-  for tick in 0..=460 {
-    for (key, ticks) in good_keys {
-      if ticks.has(tick) { @process.type_text(key) }
+// Starts a concert with Enter, and plays it as far as the chart. Frames are slow to simulate, so
+// this skips all that it can, and follows along in a game of its own to know when.
+fn Window.play(self, concert: u32, moves: [(Move, List<Int>)]) {
+  var game = App.new(concert, false), keys = "\r"
+  game.play()
+  while game.phase is :playing {
+    now = game.evening.now
+    for (move, ticks) in moves {
+      if not ticks.has(now) { continue }
+      game.attempt(move)
+      keys.add(move.name[..1])
     }
 
-    scenarios.wait(200ms)
+    var skipped = game
+    skipped.skip()
+    misses_move = moves.any(((_, ticks)) => ticks.any(tick => now < tick < skipped.evening.now))
+    if game.can_skip() and not misses_move {
+      game = skipped
+      keys.add("f")
+    } else {
+      game.advance()
+      @process.type_text(replace(edit keys, ""))
+      scenarios.wait(201ms)  // The next keys have to come after the tick.
+    }
   }
 
-  scenarios.wait(1m)
-  expect @shows("That was concert 7.") and @shows("Score 1007")
+  @process.type_text(keys)
+}
+
+fn Window.play_good_evening(self) {
+  @play(7, good_moves)
+  scenarios.wait(3s)
+  expect @shows("Score 1007")
+}
+
+// Returns the exit code, and what was printed once the terminal had been put back.
+fn Window.ending(self) -> (Int?, List<Text>) {
+  exit_code = @process.wait_for_exit(5s)
+  var pane = tui.Pane.new(200, 24, 0)
+  _ = pane.push(@process.terminal_output().bytes)
+  (exit_code, pane.frame(0).text().trim().lines().map(line => "{line}"))
+}
+
+fn Window.quit(self) -> (Int?, List<Text>) {
+  @process.type_text("q")
+  @ending()
 }
 
 test "with a file that isn't understood, both screens say so" with scenarios {
@@ -59,5 +117,36 @@ test "with a file that isn't understood, both screens say so" with scenarios {
     expect mine.shows("take your seat") and mine.shows(warning)
     mine.play_good_evening()
     expect mine.shows(warning)
+  })
+}
+
+test "a score that another window held up is saved as I leave, if it beats theirs" with scenarios {
+  at_home(record(900, 3), () => {
+    theirs = each(950, 1007, 1114)
+    mine = open()
+    _ = tasks.all(() => mine.play_good_evening(), () => stall_in_saving(record(theirs, 4)))
+    expect mine.shows("Scores can't be saved: ~/.hold-that-sneeze is busy")
+    expect not mine.shows("new best")
+    expect mine.quit() == (0, [])
+    expect holds(if theirs == 950 { record(1007, 7) } else { record(theirs, 4) })
+  })
+}
+
+test "a score that couldn't be written is saved at the next chart, even the usher's"
+    with scenarios {
+  at_home(record(900, 4294967295), () => {
+    set_mode(0o444)
+    mine = open()
+    expect mine.shows("Best 900 (concert 4294967295)") and not mine.shows("can't be saved")
+    mine.play_good_evening()
+    expect mine.shows("Score 1007   Best 900 (concert 4294967295)")
+    expect mine.shows("Scores can't be saved: ~/.hold-that-sneeze can't be written")
+
+    set_mode(0o644)
+    mine.play(8, [])
+    scenarios.wait(1s)
+    expect mine.shows("You were shown out") and mine.shows("That was concert 8.")
+    expect mine.shows("Best 1007 (concert 7)") and holds(record(1007, 7))
+    expect not mine.shows("can't be saved") and not mine.shows("new best")
   })
 }
