@@ -25,17 +25,19 @@ fn before_chart(is_practice: Bool = false, good_sneezes: Int = 99, ticks_left: I
   var mine = Seat { ..Seat.new(7, is_practice), best_file }
   mine.state.update_standing(best_file)
   mine.press("\r")
-  keys = player.keys_for(7)
-  while not is_over_in(mine.state.evening, ticks_left) {
-    if keys.get(mine.state.evening.now) is some(move)
-        and mine.state.evening.landings.size < good_sneezes {
-      mine.state.attempt(move)
+  play_on(edit mine.state, good_sneezes, ticks_left)
+  mine
+}
+
+fn play_on(edit state: App, good_sneezes: Int, ticks_left: Int) {
+  keys = player.keys_for(state.seed)
+  while not is_over_in(state.evening, ticks_left) {
+    if keys.get(state.evening.now) is some(move) and state.evening.landings.size < good_sneezes {
+      state.attempt(move)
     }
 
-    mine.state.advance()
+    state.advance()
   }
-
-  mine
 }
 
 fn is_over_in(take tonight: Evening, ticks: Int) -> Bool {
@@ -176,6 +178,55 @@ test "the file is busy if another window holds it for over two seconds" {
   )
   expect mine.shows("Scores can't be saved: ~/.hold-that-sneeze is busy") == is_too_long
   expect mine.shows("A new best!") != is_too_long
+}
+
+type Fault = unreadable | full
+
+// One evening of a sitting, and the state of the file as its chart appears. Another window may
+// have just finished too, with a score that's this far from mine.
+data Round { is_replay: Bool, plays_well: Bool, fault: Fault?, rival_lead: Lead? }
+
+type Lead = Int where -1 <= it <= 1
+
+fn beats(entry: Best, other: Best?) -> Bool { entry.score > (other?.score else -1) }
+
+// Checks each chart against a list of every score that has counted so far.
+fn check_sitting(first_concert: u32, rounds: [Round]) {
+  var mine = Seat { ..Seat.new(first_concert), best_file }, counted = List<Best>()
+  for index, round in rounds {
+    mine.press(if round.is_replay and index > 0 { "r" } else { "\r" })
+    play_on(edit mine.state, if round.plays_well { 99 } else { 0 }, 1)
+    own = Best { score: mine.state.evening.points(), concert: mine.state.seed }
+    counts = mine.state.evening.complainer() is none
+    is_my_highest = counts and counted.all(earlier => beats(own, earlier))
+    if counts { counted.push(own) }
+    if round.rival_lead is some(lead) {
+      theirs = Best { score: max(own.score + lead, 0), concert: 3 }
+      if beats(theirs, saved()) { save(theirs.score, 3) }
+    }
+
+    var expected = saved()
+    is_new = round.fault is none and is_my_highest and beats(own, expected)
+    is_owed = counted.any(entry => beats(entry, expected))
+    for entry in counted {
+      if round.fault is none and beats(entry, expected) { expected = entry }
+    }
+
+    if round.fault is some(:unreadable) { Fs.denied = ["best"] }
+    if round.fault is some(:full) { Fs.free_bytes = 0 }
+    mine.wait(1)
+    (Fs.denied, Fs.free_bytes) = ([], 1_000_000)
+    expect saved() == expected and mine.shows("A new best!") == is_new
+    expect mine.shows("can't be read") == (round.fault is some(:unreadable))
+    expect mine.shows("can't be written") == (round.fault is some(:full) and is_owed)
+  }
+}
+
+test "any chart that can save leaves the highest score of the sitting, and the earliest on a tie" (
+  concert: u32,
+  rounds: [Round; 4],
+) {
+  check_sitting(concert, rounds)
 }
 
 test "a skip to the chart saves a new best, which F there leaves announced" {

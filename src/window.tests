@@ -3,6 +3,7 @@
 import file_details
 import io
 import tasks
+import unix { SignalKind }
 import extra/tui
 import server/scenarios { HostProcess }
 import ./app { App }
@@ -97,17 +98,28 @@ fn Window.play_good_evening(self) {
   expect @shows("Score 1007")
 }
 
+table Way | exit_code: Int {
+  q       | 0
+  ctrl_c  | 130
+  hangup  | 129
+  sigterm | 143
+}
+
+fn Window.leave(self, way: Way) {
+  match way {
+    :q => @process.type_text("q")
+    :ctrl_c => @process.type_text("\x03")
+    :hangup => @process.signal(:hup)
+    :sigterm => @process.signal(:term)
+  }
+}
+
 // Returns the exit code, and what was printed once the terminal had been put back.
 fn Window.ending(self) -> (Int?, List<Text>) {
   exit_code = @process.wait_for_exit(5s)
   var pane = tui.Pane.new(200, 24, 0)
   _ = pane.push(@process.terminal_output().bytes)
   (exit_code, pane.frame(0).text().trim().lines().map(line => "{line}"))
-}
-
-fn Window.quit(self) -> (Int?, List<Text>) {
-  @process.type_text("q")
-  @ending()
 }
 
 test "with a file that isn't understood, both screens say so" with scenarios {
@@ -127,7 +139,8 @@ test "a score that another window held up is saved as I leave, if it beats their
     _ = tasks.all(() => mine.play_good_evening(), () => stall_in_saving(record(theirs, 4)))
     expect mine.shows("Scores can't be saved: ~/.hold-that-sneeze is busy")
     expect not mine.shows("new best")
-    expect mine.quit() == (0, [])
+    mine.leave(:q)
+    expect mine.ending() == (0, [])
     expect holds(if theirs == 950 { record(1007, 7) } else { record(theirs, 4) })
   })
 }
@@ -148,5 +161,45 @@ test "a score that couldn't be written is saved at the next chart, even the ushe
     expect mine.shows("You were shown out") and mine.shows("That was concert 8.")
     expect mine.shows("Best 1007 (concert 7)") and holds(record(1007, 7))
     expect not mine.shows("can't be saved") and not mine.shows("new best")
+  })
+}
+
+fn lost(reason: Str) -> Text {
+  "hold-that-sneeze: your score of 1007 (concert 7) wasn't saved: ~/.hold-that-sneeze {reason}"
+}
+
+test "however I leave any screen, my score is saved, or I'm told that it's lost" with scenarios {
+  at_home("banana", () => {
+    mine = open()
+    mine.play_good_evening()
+    mine.process.type_text(each("", "r", "\r "))
+    scenarios.wait(1100ms)
+    is_mended = each(true, false)
+    if is_mended { scenarios.remove_file(best_file.display()) }
+    way = each(Way.all)
+    mine.leave(way)
+    if is_mended {
+      expect mine.ending() == (way.exit_code, []) and holds(record(1007, 7))
+    } else {
+      expect mine.ending() == (way.exit_code, [lost("isn't understood")]) and holds("banana")
+    }
+  })
+}
+
+test "leaving while the chart waits for the file loses nothing, even if I insist" with scenarios {
+  at_home(record(900, 3), () => {
+    way = each(Way.all)
+    mine = open()
+    _ = tasks.all(
+      () => {
+        mine.play(7, good_moves)
+        scenarios.wait(1500ms)
+        mine.leave(way)
+        scenarios.wait(1s)
+        for signal in [SignalKind.int, :hup, :term] { mine.process.signal(signal) }
+        expect mine.ending() == (way.exit_code, [lost("is busy")])
+      },
+      () => stall_in_saving(record(950, 4)),
+    )
   })
 }
