@@ -19,7 +19,8 @@
 8. Outside practice, I'm shown out exactly when somebody's patience reaches 0, and the screen warned
    me throughout, from that sneeze's point of no return at the latest.
 9. Each sneeze costs and earns exactly what the screen forecast, once.
-10. My saved best never goes down.
+10. When I leave, every score that counted is saved, matched or beaten, or else I'm told the highest
+    that was lost. My saved best never goes down.
 11. With the same moves on the same ticks, an evening ends with the same chart and score, however
     much of it I skipped.
 
@@ -48,7 +49,7 @@
 - If the program stalls or is suspended, the music waits, and doesn't catch up. The game doesn't
   guess whether anyone is watching.
 - Enter on the chart starts the concert with the next number. Leaving early shows no chart, and
-  nothing is saved.
+  that evening doesn't count.
 - The touchy neighbor is the concert's number modulo 7, counting from 0 in the chart's order: Critic,
   Duchess, Student, Colonel, Your date, Bishop, Dentist. If several neighbors run out of patience,
   the first in that order calls the usher.
@@ -59,8 +60,12 @@
 - A face gets crosser at two thirds and one third of what that neighbor started with, and at 0.
 - In practice, a neighbor at 0 gets patience back like anyone else. R and Enter stay in practice.
 - With no best yet, any evening that counts is a new best, even with a score of 0.
-- Every chart reads the best score afresh, even in practice or after the usher. A score that
-  couldn't be saved isn't announced as a new best.
+- Every chart reads the best score afresh, even in practice or after the usher. "A new best!" is
+  only for that chart's own evening, once it's saved. A replay that ties a waiting score isn't one.
+- An evening that counts may find the file busy or unwritable even if it doesn't beat the best. Its
+  chart says so, but its score doesn't wait.
+- SIGTERM gets a last try at a waiting score too. During that try, which waits up to 2 s for another
+  window, Ctrl-C, a hangup and SIGTERM are ignored.
 - "Scores can't be saved" has one reason: no home folder is set, or the file can't be read (also a
   folder or a pipe), isn't understood (also empty, or over 4,096 bytes), is busy (another window held
   it for 2 s) or can't be written (any other failed save, as in a home folder that doesn't exist).

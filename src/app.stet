@@ -20,10 +20,14 @@ pub type App {
   pub readonly phase: Phase = :foyer,
   pub readonly last_attempt: Attempt? = none,
   pub readonly standing: Standing = Standing {},
+  pub readonly waiting: Best? = none,  // the highest score that counts, but couldn't be saved
 }
   // The chart is up exactly when the evening is over, and no music plays in the foyer.
   claim (@phase is :review) == @evening.is_over()
   claim if @phase is :foyer { @evening.now == 0 }
+
+  // Nothing that the player does can lose a score that's waiting.
+  claim every method except [update_standing, retry_save] { @waiting == old @waiting }
 
 pub fn App.new(seed: u32, is_practice: Bool) -> App {
   claim never panics
@@ -45,7 +49,10 @@ pub fn App.play(edit self) {
     @seed == old @seed and identical(@evening, old @evening)
   }
 
-  if @phase is :review { self = App.new(@seed +% 1, @evening.is_practice) }
+  if @phase is :review {
+    self = App { ..App.new(@seed +% 1, @evening.is_practice), waiting: @waiting }
+  }
+
   @phase = :playing
 }
 
@@ -62,7 +69,7 @@ pub fn App.replay(edit self) {
   }
 
   if @phase is not :review { return }
-  self = App.new(@seed, @evening.is_practice)
+  self = App { ..App.new(@seed, @evening.is_practice), waiting: @waiting }
   @phase = :playing
 }
 
@@ -231,17 +238,64 @@ fn App.entry(self) -> Best? {
   Best { score: @evening.points(), concert: @seed }
 }
 
-// Finds out what the best score is now, after entering this evening's if it counts.
+// Finds out what the best score is now, after entering this evening's if it counts, or else the
+// one that's waiting if that's as high.
 pub fn App.update_standing(edit self, best_file: Path?) {
-  claim identical(self, App { ..old self, standing: @standing })
-  claim before best.submit(_, entry) { (old self).entry() == entry }
-  claim if (old self).entry() is not none { best.submit called }
-
-  @standing = if @entry() is some(entry) {
-    best.submit(best_file, entry)
-  } else {
-    best.look_up(best_file)
+  claim identical(self, App { ..old self, standing: @standing, waiting: @waiting })
+  claim before best.submit(_, entry) { (old self).entry() == entry or old @waiting == entry }
+  claim if (old self).entry() is some(entry) and entry.beats(old @waiting) {
+    best.submit(_, entry) called
   }
+
+  // No score that counts is forgotten, and no other waits. On a tie, the earlier one stays.
+  claim @accounts_for((old self).entry()) and @accounts_for(old @waiting)
+  claim if @waiting is some(kept) and old @waiting != kept {
+    (old self).entry() == kept and kept.beats(old @waiting)
+  }
+
+  claim if @waiting is some(kept) { kept.beats(@standing.best) and @standing.trouble is not none }
+
+  // Only this evening's own score is announced.
+  claim if @standing.is_new {
+    (old self).entry() is some(entry)
+      and entry.beats(old @waiting)
+      and any best.submit(_, sent) returned outcome { sent == entry and outcome.is_new }
+  }
+
+  if @entry() is some(entry) and entry.beats(@waiting) {
+    @standing = best.submit(best_file, entry)
+    @waiting = if entry.beats(@standing.best) { entry } else { none }
+  } else {
+    @retry_save(best_file)
+  }
+}
+
+// Reads the best score, and tries again to save the one that's waiting, if that beats it.
+pub fn App.retry_save(edit self, best_file: Path?) {
+  claim identical(self, App { ..old self, standing: @standing, waiting: @waiting })
+  claim before best.submit(_, entry) { old @waiting == entry }
+  claim @accounts_for(old @waiting) and not @standing.is_new
+  claim if @waiting is some(kept) {
+    old @waiting == kept
+      and best.submit called
+      and kept.beats(@standing.best)
+      and @standing.trouble is not none
+  }
+
+  @standing = best.look_up(best_file)
+  entry = @waiting else return
+  if entry.beats(@standing.best) {
+    @standing = Standing { ..best.submit(best_file, entry), is_new: false }
+  }
+
+  if not entry.beats(@standing.best) { @waiting = none }
+}
+
+// The file was seen to hold at least this score, or else one that's as high is waiting.
+spec fn App.accounts_for(self, counted: Best?) -> Bool {
+  entry = counted else return true
+  (@standing.best is some(saved) and saved.score >= entry.score)
+    or (@waiting is some(kept) and kept.score >= entry.score)
 }
 
 // These are for the claims above, which can't call a method that edits.

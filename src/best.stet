@@ -13,6 +13,14 @@ pub data Best { score: Size, concert: u32 }
 
 Best is Json { is_saved = true }
 
+// A tie doesn't beat a score, and anything beats none.
+pub fn Best.beats(self, other: Best?) -> Bool {
+  claim result == not (other is some(rival) and rival.score >= @score)
+
+  rival = other else return true
+  @score > rival.score
+}
+
 // Why scores can't be saved.
 pub table Trouble | reason: LogLine {
   no_home         | "no home folder is set"
@@ -61,6 +69,9 @@ fn load(path: Path) -> Best? {
 
 // Saves the entry if it beats what the file holds now. Other windows wait their turn meanwhile.
 pub fn submit(file: Path?, entry: Best) -> Standing {
+  // The entry is saved, matched or beaten, or else there's a reason why not.
+  claim result.trouble is not none or not entry.beats(result.best)
+
   path = file else return Standing { trouble: :no_home }
   var standing = look_up(file), had_turn = false
   if standing.trouble is not none { return standing }
@@ -102,7 +113,7 @@ fn judge(contents: [u8]?, entry: Best) -> (List<u8>, Standing) {
 
   if contents is some(bytes) {
     saved = json.decode_saved<Best>(bytes)
-    if saved.score >= entry.score { return (copy bytes, Standing { best: saved }) }
+    if not entry.beats(saved) { return (copy bytes, Standing { best: saved }) }
   }
 
   (json.encode(entry).into_bytes(), Standing { best: entry, is_new: true })

@@ -7,6 +7,7 @@ import cli
 import io
 import screen_io { ScreenIo }
 import settings
+import sockets
 import terminal
 import extra/term_ui as ui
 import ./app { App }
@@ -15,7 +16,7 @@ import ./view
 
 // The only thing that's ever written is the score of an evening that counts.
 claim never uses files except [files.read, best.submit]
-claim never uses best.submit except [App.update_standing]
+claim never uses best.submit except [App.update_standing, App.retry_save]
 
 // Nurse a sneeze through a quiet concert.
 data Options {
@@ -48,15 +49,31 @@ fn run_on_screen(edit app: App, best_file: Path?) -> ui.Ending {
   ending
 }
 
+// Makes a last try at a score that's waiting, and tells the player if it's lost.
+fn save_before_leaving(edit app: App, best_file: Path?) {
+  if app.waiting is none { return }
+
+  // The terminal is back to normal, so a second Ctrl-C would cut this short without a word.
+  sockets.ignore_signals([:int, :hup, :term], () => {
+    app.retry_save(best_file)
+    lost = app.waiting else return
+    trouble = app.standing.trouble else panic("a score only waits if a save failed")
+    score: LogLine = "{lost.score} (concert {lost.concert})"
+    Log.line("hold-that-sneeze: your score of {score} wasn't saved: {trouble.reason}")
+  })
+}
+
 pub fn main() -> u8 {
   options = cli.read<Options>("hold-that-sneeze") catch e { return cli.report(e) }
   var app = App.new(options.concert else u32(Random.below(random_concerts)), options.practice)
   best_file = settings.path("HOME/.hold-that-sneeze") catch _ { none }
   app.update_standing(best_file)
   ending = run_on_screen(edit app, best_file) catch e {
+    save_before_leaving(edit app, best_file)
     return io.report(1, "hold-that-sneeze: can't use the terminal: {e}")
   }
 
+  save_before_leaving(edit app, best_file)
   match ending {
     :quit => 0
     :interrupted => 130  // as a shell reports Ctrl-C

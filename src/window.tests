@@ -203,3 +203,23 @@ test "leaving while the chart waits for the file loses nothing, even if I insist
     )
   })
 }
+
+test "with no score waiting, or one that's been matched, I leave in silence" with scenarios {
+  was_beaten = each(true, false)
+  at_home(record(if was_beaten { 1114 } else { 900 }, 3), () => {
+    theirs = record(if was_beaten { 1114 } else { 1007 }, 4)
+    mine = open()
+    _ = tasks.all(
+      () => {
+        mine.play_good_evening()
+        scenarios.write_file(best_file.display(), theirs)
+        mine.leave(:q)
+
+        // The file is still held, so a try at saving would take two seconds.
+        expect mine.process.wait_for_exit(100ms) == 0
+        expect mine.ending() == (0, []) and holds(theirs)
+      },
+      () => stall_in_saving(theirs),
+    )
+  })
+}
