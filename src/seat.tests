@@ -33,10 +33,12 @@ pub fn Seat.press(edit self, keys: Str) {
 }
 
 pub fn Seat.wait(edit self, ticks: Int) {
-  for _ in 0..ticks {
-    @session.advance(200ms)
-    _ = @look()
-  }
+  for _ in 0..ticks { @wait_for(200ms) }
+}
+
+pub fn Seat.wait_for(edit self, time: Duration) {
+  @session.advance(time)
+  _ = @look()
 }
 
 pub fn Seat.wait_until(edit self, tick: Int) { @wait(tick - @state.evening.now) }

@@ -292,6 +292,54 @@ test "however often and late in a tick F is pressed, there's still time to move 
   expect mine.shows("Size 52 ")
 }
 
+// Presses a key 170 ms into a tick of concert 0.
+fn after_late_key(tick: Int, key: Str) -> Seat {
+  var mine = seat.at_first_tickle(0)
+  mine.wait_until(tick)
+  mine.wait_for(170ms)
+  mine.press(key)
+  mine
+}
+
+test "a late skip or glance leaves all of the 0.4 s that the screen promises" {
+  (tick, key, now) = each((16, "f", 24), (14, "f", 24), (22, "g", 22))
+  var mine = after_late_key(tick, key)
+  expect mine.state.evening.now == now
+  for countdown in ["0.4s", "0.2s"] {
+    mine.wait_for(199ms)
+    expect mine.shows("Point of no return in {countdown}")
+    mine.wait_for(1ms)
+  }
+
+  expect mine.shows("NO RETURN")
+}
+
+test "a move still works 0.3 s after a late skip or glance" {
+  (tick, key, move, size, lands) =
+    each((16, "f", "p", 52, 40), (14, "f", "p", 52, 40), (22, "g", "b", 50, 31))
+  var mine = after_late_key(tick, key)
+  for _ in 0..30 { mine.wait_for(10ms) }
+  mine.press(move)
+  expect mine.shows("Size {size} ")
+  mine.wait_until(lands)
+  expect mine.state.evening.landings.map(landing => landing.tick) == [lands]
+}
+
+test "any other skip or glance leaves the beat alone" {
+  (tick, key, now, lands) = each(
+    (10, "f", 20, 30),
+    (12, "g", 12, 28),
+    (23, "g", 23, 30),
+    (24, "f", 24, 30),
+    (24, "g", 24, 30),
+  )
+  var mine = after_late_key(tick, key)
+  mine.wait_for(29ms)
+  expect mine.state.evening.now == now and mine.state.evening.forecast()?.tick == lands
+  mine.wait_for(1ms)
+  expect mine.state.evening.now == now + 1
+}
+
 test "after a skip, the music keeps its beat" {
   var mine = seat.at_first_tickle(0)
   mine.session.advance(150ms)
