@@ -340,6 +340,67 @@ test "any other skip or glance leaves the beat alone" {
   expect mine.state.evening.now == now + 1
 }
 
+table Press | key: Str {
+  skip      | "f"
+  glance    | "g"
+  pinch     | "p"
+  breathe   | "b"
+}
+
+type Milliseconds = Int where 0 <= it <= 1000
+
+fn Seat.next_tick_in(self) -> Duration {
+  @session.next_timeout() else panic("the music has stopped")
+}
+
+// Lets time pass, with each tick at its own moment.
+fn Seat.listen_for(edit self, time: Duration) {
+  var left = time
+  while left > 0s {
+    step = min(left, @next_tick_in())
+    @wait_for(step)
+    left -= step
+  }
+}
+
+// Presses a key. If that hurries a point of no return that's still to come, returns the ticks that
+// are left.
+fn Seat.hurry(edit self, key: Str) -> Int? {
+  before = @state.evening.building?.due_in else 0
+  @press(key)
+  after = try @state.evening.building?.due_in
+  if before > 4 and after < before { after - 4 } else { none }
+}
+
+fn check_notice(take start: Seat) {
+  var mine = start
+  mine.listen_for(399ms)
+  expect mine.shows("Point of no return in")
+}
+
+test "any key that hurries the point of no return leaves 0.4 s, and no other moves the beat" (
+  seed: u32,
+  presses: [(Milliseconds, Press); 10],
+) {
+  var mine = seat.at_first_tickle(seed, is_practice: true)
+  for (delay, press) in presses {
+    mine.listen_for(Duration.from_ms(delay))
+    on_the_beat = mine.next_tick_in()
+    ticks_left = mine.hurry(press.key)
+    if ticks_left is not none { check_notice(mine) }
+    expect mine.next_tick_in() == if ticks_left == 2 { 200ms } else { on_the_beat }
+  }
+}
+
+test "a skip or a glance that's typed during a stall leaves 0.4 s too" {
+  (tick, key) = each((each(10..=22), "f"), (each(18..=21), "g"))
+  var mine = seat.at_first_tickle(0)
+  mine.wait_until(tick)
+  mine.session.advance(each(200ms, 390ms, 990ms))
+  mine.press(key)
+  check_notice(mine)
+}
+
 test "after a skip, the music keeps its beat" {
   var mine = seat.at_first_tickle(0)
   mine.session.advance(150ms)
