@@ -1,17 +1,12 @@
 # Notes
 
-## Open questions
-- May F skip over the point of no return? The ticket "Skip the waiting" has it pass 10 ticks, and
-  stop only for a tickle or the chart. But rule 3 says that no key can bring that point on at once,
-  and the ticket doesn't name the rule, so it's kept: a skip stops 2 ticks short of the point. To
-  skip straight through, rules 3 and 8 would need an exception for F.
-
 ## Rules that must always hold
 1. A neighbor turns around exactly when my sneeze, at their seat, is louder than the music on that
    tick. A tie is hidden.
 2. Each pinch and each breath adds its exact, advertised amount to the sneeze that comes out, and
    nothing else changes its size.
 3. I always see the point of no return before it arrives. No key of mine can bring it on at once.
+   After a skip or a glance that hurries it, I have at least 0.4 s before it comes.
 4. Past the point of no return, nothing moves the sneeze.
 5. The sneeze lands where the skyline said it would, and every sneeze is on the final chart, once.
 6. Every tickle can be hidden by somebody who plays well.
@@ -31,8 +26,9 @@
 - F lets 10 ticks pass at once, just as if I had sat through them. It stops early on the tick that
   a tickle starts, at the chart, or 2 ticks before the point of no return, which is the notice that
   a glance leaves. For those 2 ticks it's dim and does nothing, and from the point on it works again.
-- F works only while the concert is playing, and is dim in a pause. It doesn't restart the beat, so
-  the next tick comes when it would have anyway.
+- F works only while the concert is playing, and is dim in a pause.
+- When a skip or a glance leaves the point of no return 2 ticks away, the next tick comes a whole
+  0.2 s after the key. Every other move or skip, and any that's refused, leaves the beat alone.
 - A sneeze lasts one tick, and loses 6 for each row and each seat that it crosses. The music is
   equally loud at every seat.
 - A tickle starts at a size of 40 to 50, and 10 to 20 ticks after the last sneeze. None starts in

@@ -19,6 +19,7 @@ pub type App {
   pub readonly evening: Evening,
   pub readonly phase: Phase = :foyer,
   pub readonly last_attempt: Attempt? = none,
+  pub readonly beat_restarts: u32 = 0,
   pub readonly standing: Standing = Standing {},
   pub readonly waiting: Best? = none,  // the highest score that counts, but couldn't be saved
 }
@@ -222,6 +223,12 @@ pub fn App.skip(edit self) {
     if was_calm and @evening.building is not none { return }
   }
 }
+
+// How many ticks there are until the point of no return, if a sneeze is building.
+pub fn App.notice(self) -> Int? { @evening.building?.no_return_in() }
+
+// The next tick will come a whole tick's time from now.
+pub fn App.restart_beat(edit self) { @beat_restarts = @beat_restarts +% 1 }
 
 // The evening's score, if it counts toward the best.
 fn App.entry(self) -> Best? {

@@ -46,10 +46,17 @@ pub fn show(edit state: App, best_file: Path?) {
   ui.with_size((columns, rows) => {
     fits = columns >= paint.columns and rows >= paint.rows
     was_playing = state.phase is :playing
+    notice_before = state.notice()
     if fits { handle_keys(edit state) }
 
-    // The concert never goes on where the player can't see it.
-    if state.phase is :playing and ui.every("tick", app.tick_time) {
+    // A key comes partway through a tick, and the least notice has to be whole ticks.
+    if state.notice() == sneeze.least_notice and state.notice() != notice_before {
+      state.restart_beat()
+    }
+
+    // A timer with a new name starts afresh.
+    if state.phase is :playing and ui.every("tick {state.beat_restarts}", app.tick_time) {
+      // The concert never goes on where the player can't see it.
       if fits { state.advance() } else { state.pause() }
     }
 

@@ -66,8 +66,10 @@ fn Window.shows(self, text: Str) -> Bool {
 // Starts a concert with Enter, and plays it as far as the chart. Frames are slow to simulate, so
 // this skips all that it can, and follows along in a game of its own to know when.
 fn Window.play(self, concert: u32, moves: [(Move, List<Int>)]) {
-  var game = App.new(concert, false), keys = "\r"
+  var game = App.new(concert, false), keys = ""
   game.play()
+  @process.type_text("\r")
+  scenarios.wait(100ms)
   while game.phase is :playing {
     now = game.evening.now
     for (move, ticks) in moves {
@@ -83,9 +85,11 @@ fn Window.play(self, concert: u32, moves: [(Move, List<Int>)]) {
       game = skipped
       keys.add("f")
     } else {
+      // Keys are typed halfway through a tick, so that a small delay can't put them on another.
+      restarts_beat = not keys.is_empty() and game.notice() == 2
       game.advance()
       @process.type_text(replace(edit keys, ""))
-      scenarios.wait(201ms)  // The next keys have to come after the tick.
+      scenarios.wait(if restarts_beat { 300ms } else { 200ms })
     }
   }
 
@@ -169,6 +173,7 @@ fn lost(reason: Str) -> Text {
 }
 
 test "however I leave any screen, my score is saved, or I'm told that it's lost" with scenarios {
+  set_time_limit(120s)
   at_home("banana", () => {
     mine = open()
     mine.play_good_evening()
