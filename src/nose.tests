@@ -81,3 +81,19 @@ test "the forecast, the gauge and the keys are right for any player" (
 ) {
   seat.watch(seed, seat.habit_of(steps), 60, check_nose)
 }
+
+fn lit_keys(seen: Screen) -> Text {
+  ["P", "B", "G", "F"]
+    .filter(key => seen.style_of(23, " {key} ") == Style { reverse: true })
+    .join("")
+}
+
+test "all four keys are dim in a pause, and those that would work are lit after it" {
+  (tick, lit) = each((12, "PBGF"), (24, "PB"))
+  var mine = seat.at_first_tickle(0)
+  mine.wait_until(tick)
+  mine.press(" ")
+  expect lit_keys(mine.screen()) == ""
+  mine.press(" ")
+  expect lit_keys(mine.screen()) == lit
+}
