@@ -13,7 +13,7 @@ fn check_nose(state: App, seen: Screen) {
     expect seen.lines[15].contains("has called the usher") and seen.lines[17] == ""
   }
 
-  check_keys(seen, tonight)
+  check_keys(seen, state)
   check_skip_key(seen, state)
 }
 
@@ -50,13 +50,13 @@ fn check_gauge(seen: Screen, outcome: Outcome) {
 }
 
 // A key is lit exactly if pressing it would move the sneeze.
-fn check_keys(seen: Screen, tonight: Evening) {
+fn check_keys(seen: Screen, state: App) {
   expect seen.lines[23]
     == "  P  pinch +2.0s size+8    B  breathe +0.6s size+6    G  glance -0.4s    F  skip"
   for (move, key) in [(Move.pinch, " P "), (:breathe, " B "), (:glance, " G ")] {
-    var trial = tonight
-    _ = trial.attempt(move)
-    is_useless = trial.building == tonight.building
+    var trial = state
+    trial.attempt(move)
+    is_useless = trial.evening.building == state.evening.building
     expect seen.style_of(23, key) == Style { reverse: true, dim: is_useless }
     expect seen.style_of(23, move.name) == Style { dim: is_useless }
   }
@@ -80,6 +80,13 @@ test "the forecast, the gauge and the keys are right for any player" (
   steps: List<Move?>,
 ) {
   seat.watch(seed, seat.habit_of(steps), 60, check_nose)
+}
+
+test "the keys are right for any player who pauses and resumes on every tick of a tickle" (
+  seed: u32,
+  steps: List<Move?>,
+) {
+  seat.watch(seed, seat.habit_of(steps).replace(".", "  .") + "f", 40, check_nose)
 }
 
 fn lit_keys(seen: Screen) -> Text {
