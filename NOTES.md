@@ -18,6 +18,7 @@
     that was lost. My saved best never goes down.
 11. With the same moves on the same ticks, an evening ends with the same chart and score, however
     much of it I skipped.
+12. P, B, G and F are each lit exactly when pressing them would work.
 
 ## Other rules
 - A tick is 0.2 s. The point of no return is 4 ticks before the sneeze, and moves with it. It's a
@@ -26,7 +27,7 @@
 - F lets 10 ticks pass at once, just as if I had sat through them. It stops early on the tick that
   a tickle starts, at the chart, or 2 ticks before the point of no return, which is the notice that
   a glance leaves. For those 2 ticks it's dim and does nothing, and from the point on it works again.
-- F works only while the concert is playing, and is dim in a pause.
+- P, B, G and F work only while the concert is playing, so all four are dim in a pause.
 - When a skip or a glance leaves the point of no return 2 ticks away, the next tick comes a whole
   0.2 s after the key. Every other move or skip, and any that's refused, leaves the beat alone.
 - A sneeze lasts one tick, and loses 6 for each row and each seat that it crosses. The music is
@@ -41,7 +42,7 @@
 - The `┊` is behind the music. The `▲` is in front of the `┃` and the `»`, and gives way only to a
   sneeze's mark, on the tick that it lands.
 - The applause keeps its name at the left edge once its start has scrolled by.
-- A move does nothing while the nose is calm or the game is paused. A window that's too small pauses it.
+- A move does nothing while the nose is calm. A window that's too small pauses the game.
 - If the program stalls or is suspended, the music waits, and doesn't catch up. The game doesn't
   guess whether anyone is watching.
 - Enter on the chart starts the concert with the next number. Leaving early shows no chart, and

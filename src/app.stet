@@ -82,9 +82,16 @@ pub fn App.pause(edit self) {
   if @phase is :playing { @phase = :paused }
 }
 
+pub fn App.can_move(self, move: Move) -> Bool {
+  @phase is :playing and @evening.building is some(coming) and coming.refusal(move) is none
+}
+
 pub fn App.attempt(edit self, move: Move) {
   claim never panics
   claim @seed == old @seed and @phase == old @phase
+
+  // It works exactly when the screen says so.
+  claim (@evening.building != old @evening.building) == (old self).can_move(move)
 
   // The move is made once, and the screen is told the truth about it.
   claim if old @phase is :playing and old @evening.building is some(before) {

@@ -71,8 +71,7 @@ pub fn draw_comment(edit stage: Frame, row: Int, state: App) {
 pub fn draw_keys(edit stage: Frame, row: Int, state: App) {
   stage.put(0, row, " ", paint.plain)
   for move in Move.all {
-    works = state.evening.building is some(coming) and coming.refusal(move) is none
-    append_key(edit stage, key_name(move), "{move} {effect(move)}   ", works)
+    append_key(edit stage, key_name(move), "{move} {effect(move)}   ", state.can_move(move))
   }
 
   append_key(edit stage, "F", "skip", state.can_skip())

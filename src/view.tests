@@ -48,8 +48,9 @@ test "a pause covers nothing that the player steers by" {
   expect after.lines[22].trim() == "Paused. Space resumes, and Q leaves."
   expect after.cells[..22] == before.cells[..22] and after.lines[23] == before.lines[23]
 
-  // The last 8 cells are F's, which dims.
-  expect after.cells[23][..72] == before.cells[23][..72]
+  // The keys only dim.
+  expect after.cells[23][1..].map(cell => cell.style)
+    == before.cells[23][1..].map(cell => Style { ..cell.style, dim: true })
 }
 
 test "each key does what the screen advertises" {
