@@ -222,6 +222,13 @@ fn check_sitting(first_concert: u32, rounds: [Round]) {
   }
 }
 
+test "a waiting score outlasts a second failure, whatever evenings come after it" {
+  first = Round { is_replay: false, plays_well: true, fault: :full, rival_lead: none }
+  second = Round { ..first, is_replay: each(false, true), plays_well: each(false, true) }
+  third = Round { ..first, is_replay: true, plays_well: each(false, true), fault: none }
+  check_sitting(each(u32(0), 7), [first, second, third])
+}
+
 test "any chart that can save leaves the highest score of the sitting, and the earliest on a tie" (
   concert: u32,
   rounds: [Round; 4],
