@@ -63,6 +63,17 @@ test "the forecast of what a sneeze costs and earns follows each key" {
   expect mine.shows("Score 66 ") and not mine.shows("This sneeze")
 }
 
+test "in practice, a neighbor at 0 gets patience back" {
+  var mine = seat.at_first_tickle(8, is_practice: true)
+  while mine.state.evening.landings.size < 13 or mine.state.evening.building is none {
+    mine.wait(1)
+  }
+
+  expect mine.shows("(>_<) Duchess* 0 +5") and mine.shows("This sneeze +44 ")
+  while mine.state.evening.building is not none { mine.wait(1) }
+  expect mine.shows("(ò_ó) Duchess* 5 ")
+}
+
 // Each neighbor's column and row on the screen.
 const places: [(Neighbor, Int, Int); 7] = [
   (:critic, 1, 18),

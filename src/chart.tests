@@ -156,6 +156,13 @@ test "the duchess and the date, who hear the same, have equal bars on either sid
   expect lines[19].cut_text("Your date").1?.count("■") == lines[20].cut_text("Bishop").0.count("■")
 }
 
+test "with 17 sneezes, the neighbors' bars are scaled down" {
+  lines = screen_of(played(8, [])).lines
+  expect lines[1].trim().starts_with("17 sneezes")
+  expect lines[19].starts_with(" Critic (23)     turned 10 {"■".repeat(8)} ")
+  expect lines[20].starts_with(" Duchess (0)     turned 16 {"■".repeat(13)} ")
+}
+
 test "each review has its share of heard sneezes" {
   (heard, words) = each(
     (0, "perfect stillness"),

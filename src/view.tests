@@ -223,6 +223,23 @@ test "no key but Q works in a window that's too small" {
   expect mine.session.has_quit()
 }
 
+test "the opening screen and the chart are as they were after a spell in a small window" {
+  var mine = Seat.new(0)
+  mine.session.resize((79, 24))
+  expect mine.shows("The hall needs a window of 80 by 24. Enlarge it, or press Q.")
+  mine.press("\r")
+  mine.session.resize((80, 24))
+  expect mine.shows("take your seat")
+
+  mine.press("\r")
+  while mine.state.phase is :playing { mine.wait(1) }
+  before = mine.screen()
+  mine.session.resize((80, 23))
+  mine.press("r\r")
+  mine.session.resize((80, 24))
+  expect mine.shows("That was concert 0.") and mine.screen() == before
+}
+
 test "a larger window has the same picture in its middle" {
   var mine = seat.at_first_tickle(1)
   small = mine.screen()

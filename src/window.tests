@@ -126,6 +126,21 @@ fn Window.ending(self) -> (Int?, List<Text>) {
   (exit_code, pane.frame(0).text().trim().lines().map(line => "{line}"))
 }
 
+test "--help names the options, even with no terminal" with scenarios {
+  scenarios.run(main.main, autostart: false, () => {
+    help = scenarios.run_command("--help")
+    expect help.exit_code == 0
+    expect help.stdout.contains("--concert NUMBER") and help.stdout.contains("--practice")
+  })
+}
+
+test "a command line that makes no sense gets one line on standard error" with scenarios {
+  scenarios.run(main.main, autostart: false, () => {
+    refused = scenarios.run_command(each("--concert", "--loud", "7"))
+    expect refused.exit_code == 2 and refused.stdout == "" and refused.stderr.lines().size == 1
+  })
+}
+
 test "with a file that isn't understood, both screens say so" with scenarios {
   at_home("banana", () => {
     warning = "Scores can't be saved: ~/.hold-that-sneeze isn't understood"
@@ -133,6 +148,24 @@ test "with a file that isn't understood, both screens say so" with scenarios {
     expect mine.shows("take your seat") and mine.shows(warning)
     mine.play_good_evening()
     expect mine.shows(warning)
+  })
+}
+
+test "a best that's kept behind a link is saved there, and the link stays" with scenarios {
+  at_home(record(900, 1), () => {
+    target: Path = "/home/ada/scores"
+    host = scenarios.main_host()
+    host.run_function(() => {
+      io.rename(best_file, target)
+      file_details.make_symlink(target, best_file)
+    })
+
+    mine = open()
+    expect mine.shows("Best 900 (concert 1)")
+    mine.play_good_evening()
+    expect mine.shows("Score 1007   A new best!   Best 1007 (concert 7)")
+    expect host.run_function(() => file_details.link_target(best_file)) == target.display().bytes
+    expect scenarios.read_file(target.display()) == `{"score":1007,"concert":7}`
   })
 }
 
@@ -170,6 +203,29 @@ test "a score that couldn't be written is saved at the next chart, even the ushe
 
 fn lost(reason: Str) -> Text {
   "hold-that-sneeze: your score of 1007 (concert 7) wasn't saved: ~/.hold-that-sneeze {reason}"
+}
+
+test "the line about a lost score has the latest reason" with scenarios {
+  at_home(record(900, 3), () => {
+    set_mode(0o444)
+    mine = open()
+    mine.play_good_evening()
+    expect mine.shows("can't be written")
+    set_mode(0o644)
+    scenarios.write_file(best_file.display(), "")
+    mine.leave(:q)
+    expect mine.ending() == (0, [lost("isn't understood")]) and holds("")
+  })
+}
+
+test "with no home folder, I'm told as I leave that my score is lost" with scenarios {
+  scenarios.run(main.main, autostart: false, settings: ["HOME="], () => {
+    mine = open()
+    mine.play_good_evening()
+    mine.leave(:q)
+    line = "hold-that-sneeze: your score of 1007 (concert 7) wasn't saved: no home folder is set"
+    expect mine.ending() == (0, [line])
+  })
 }
 
 test "however I leave any screen, my score is saved, or I'm told that it's lost" with scenarios {
