@@ -4,7 +4,7 @@ import ./best { Standing }
 import ./evening { Evening, Landing }
 import ./hall { Neighbor }
 import ./paint { Row }
-import ./score { Source }
+import ./music { Source }
 import ./skyline
 import ./usher
 

@@ -29,7 +29,7 @@ fn check_chart(concert: Int, tonight: Evening) {
   fades = [18, 6, 12, 12, 6, 12, 18]
   var marks = "", heads = List<Text>(), turns = [0; 7]
   for landing in tonight.landings {
-    note = tonight.score.note_at(landing.tick)
+    note = tonight.music.note_at(landing.tick)
     var count = 0
     for index, fade in fades {
       if landing.size - fade > note.loudness {

@@ -1,6 +1,6 @@
 // What it means for music to be fair: wherever a sneeze is due, a note within reach would hide it.
 // Only proofs use this.
-import ./score { Note }
+import ./music { Note }
 
 // How much a sneeze grows if it's shifted by this many ticks. That takes a breath if the shift is
 // odd, then pinches until it's there or beyond, and then glances back.

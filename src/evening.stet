@@ -2,7 +2,7 @@
 import random { Rng }
 import ./hall { Loudness, Neighbor }
 import ./patience { Patience }
-import ./score { Note, Score }
+import ./music { Music, Note }
 import ./sneeze { Move, Refusal, Sneeze }
 
 // The nose is calm for this long at the start, and for at least this long after each sneeze.
@@ -19,12 +19,12 @@ const cymbals_bonus = 2
 pub data Landing { tick: Size, size: Loudness, note: Note, turned: List<Neighbor> }
 
 // The spec's rule, from nothing but the sneeze's size and its tick.
-pub spec fn hears(neighbor: Neighbor, landing: Landing, music: Score) -> Bool {
+pub spec fn hears(neighbor: Neighbor, landing: Landing, music: Music) -> Bool {
   neighbor.loudness_of(landing.size) > music.note_at(landing.tick).loudness
 }
 
 // And what a sneeze scores, from the same two things.
-spec fn earned(landing: Landing, music: Score) -> Int {
+spec fn earned(landing: Landing, music: Music) -> Int {
   if Neighbor.all.any(neighbor => hears(neighbor, landing, music)) { return 0 }
   if music.note_at(landing.tick).source is :cymbals { 2 * landing.size } else { landing.size }
 }
@@ -41,7 +41,7 @@ pub fn Landing.points(self) -> Size {
 }
 
 pub type Evening {
-  pub readonly score: Score,
+  pub readonly music: Music,
   pub readonly is_practice: Bool,
   pub readonly now: Size = 0,
   pub readonly building: Sneeze? = none,
@@ -56,7 +56,7 @@ pub type Evening {
   // Each sneeze was judged by the music on its own tick.
   claim every landing in @landings {
     landing.tick <= @now
-      and landing.note == @score.note_at(landing.tick)
+      and landing.note == @music.note_at(landing.tick)
       and landing.turned == hall.who_hears(landing.size, landing.note.loudness)
   }
 
@@ -67,15 +67,15 @@ pub type Evening {
   // Once the usher has been called there are no more, and whoever called him heard the last one.
   claim if who_complains(@patience, @is_practice) is some(neighbor) {
     @building is none and @landings.last() is some(last) and last.turned.has(neighbor)
-  } else if @building is none and @now < @score.notes.size {
+  } else if @building is none and @now < @music.notes.size {
     @calm_left > 0 and 10 <= @now + @calm_left - last_sneeze(@landings) <= 20
   }
 
   // Nobody can hold up the end for long, since no move buys over 5 ticks for each 4 of size.
   // The 91 is for the longest fuse, lit on the last note, and then 70 ticks for 56 of size.
-  claim last_sneeze(@landings) <= @score.notes.size + 91
+  claim last_sneeze(@landings) <= @music.notes.size + 91
   claim if @building is some(coming) {
-    4 * (@now + coming.due_in) + 5 * (96 - coming.size) <= 4 * (@score.notes.size + 91)
+    4 * (@now + coming.due_in) + 5 * (96 - coming.size) <= 4 * (@music.notes.size + 91)
   }
 
 // The tick of the latest sneeze, or the start of the concert if there hasn't been one.
@@ -94,8 +94,8 @@ pub fn Evening.new(seed: Int, is_practice: Bool = false) -> Evening {
   claim result.patience == Patience.new(seed) and result.is_practice == is_practice
 
   var rng = random.new(seed)
-  music = score.compose(edit rng)
-  Evening { score: music, is_practice, patience: Patience.new(seed), rng }
+  composed = music.compose(edit rng)
+  Evening { music: composed, is_practice, patience: Patience.new(seed), rng }
 }
 
 // What will happen if the player does nothing more.
@@ -106,14 +106,14 @@ pub fn Evening.forecast(self) -> Landing? {
   }
 
   claim if result is some(landing) {
-    landing.note == @score.note_at(landing.tick) and every neighbor: Neighbor {
-      landing.turned.has(neighbor) == hears(neighbor, landing, @score)
+    landing.note == @music.note_at(landing.tick) and every neighbor: Neighbor {
+      landing.turned.has(neighbor) == hears(neighbor, landing, @music)
     }
   }
 
   coming = try @building
   tick = @now + coming.due_in
-  note = @score.note_at(tick)
+  note = @music.note_at(tick)
   Landing { tick, size: coming.size, note, turned: hall.who_hears(coming.size, note.loudness) }
 }
 
@@ -121,7 +121,7 @@ pub fn Evening.forecast(self) -> Landing? {
 pub fn Evening.patience_ahead(self) -> Patience {
   claim result
     == if @forecast() is some(landing) {
-      @patience.after(landing.size, @score.note_at(landing.tick).loudness)
+      @patience.after(landing.size, @music.note_at(landing.tick).loudness)
     } else {
       @patience
     }
@@ -145,15 +145,14 @@ pub fn Evening.threat(self) -> Neighbor? {
   if @building is none { none } else { who_complains(@patience_ahead(), @is_practice) }
 }
 
-// The player's score. In the code, a `score` is the music.
 pub fn Evening.points(self) -> Size {
-  claim result == @landings.sum(landing => earned(landing, @score))
+  claim result == @landings.sum(landing => earned(landing, @music))
 
   @landings.sum(landing => landing.points())
 }
 
 pub fn Evening.times_turned(self, neighbor: Neighbor) -> Size {
-  claim result == @landings.count(landing => hears(neighbor, landing, @score))
+  claim result == @landings.count(landing => hears(neighbor, landing, @music))
 
   @landings.count(landing => landing.turned.has(neighbor))
 }
@@ -161,12 +160,12 @@ pub fn Evening.times_turned(self, neighbor: Neighbor) -> Size {
 // A neighbor counts once for each sneeze that they heard.
 pub fn Evening.heads_turned(self) -> Int {
   claim result
-    == @landings.sum(landing => Neighbor.all.count(neighbor => hears(neighbor, landing, @score)))
+    == @landings.sum(landing => Neighbor.all.count(neighbor => hears(neighbor, landing, @music)))
 
   proof sum_same(
     @landings,
     landing => landing.turned.size,
-    landing => Neighbor.all.count(neighbor => hears(neighbor, landing, @score)),
+    landing => Neighbor.all.count(neighbor => hears(neighbor, landing, @music)),
   )
   proof sum_bounds(@landings, landing => landing.turned.size, 0, 7)
   @landings.sum(landing => landing.turned.size)
@@ -174,7 +173,7 @@ pub fn Evening.heads_turned(self) -> Int {
 
 pub fn Evening.sneezes_hidden(self) -> Size {
   claim result == @landings.count(
-    landing => Neighbor.all.all(neighbor => not hears(neighbor, landing, @score))
+    landing => Neighbor.all.all(neighbor => not hears(neighbor, landing, @music))
   )
 
   @landings.count(landing => landing.turned.is_empty())
@@ -182,8 +181,8 @@ pub fn Evening.sneezes_hidden(self) -> Size {
 
 pub fn Evening.hidden_by_cymbals(self) -> Size {
   claim result == @landings.count(
-    landing => @score.note_at(landing.tick).source is :cymbals
-      and Neighbor.all.all(neighbor => not hears(neighbor, landing, @score))
+    landing => @music.note_at(landing.tick).source is :cymbals
+      and Neighbor.all.all(neighbor => not hears(neighbor, landing, @music))
   )
 
   @landings.count(landing => landing.turned.is_empty() and landing.note.source is :cymbals)
@@ -192,20 +191,20 @@ pub fn Evening.hidden_by_cymbals(self) -> Size {
 pub fn Evening.is_over(self) -> Bool {
   claim result
     == (@building is none
-      and (@now >= @score.notes.size + 10 or @complainer() is not none)
+      and (@now >= @music.notes.size + 10 or @complainer() is not none)
       and @now >= last_sneeze(@landings) + 10)
 
   // Whatever the player does, the chart comes.
-  claim if @now > @score.notes.size + 100 { result }
+  claim if @now > @music.notes.size + 100 { result }
 
   // The usher doesn't wait for the applause.
-  end = if @complainer() is none { @score.notes.size } else { 0 }
+  end = if @complainer() is none { @music.notes.size } else { 0 }
   @building is none and @now - curtain_ticks >= max(end, last_sneeze(@landings))
 }
 
 // Makes the move, or else says why not. With no tickle, there's nothing to move or refuse.
 pub fn Evening.attempt(edit self, move: Move) -> Refusal? {
-  claim @now == old @now and @landings == old @landings and @score == old @score
+  claim @now == old @now and @landings == old @landings and @music == old @music
   claim @patience == old @patience and @is_practice == old @is_practice
   claim (@building is none) == (old @building is none)
   claim if old @building is none { self == old self and result is none }
@@ -222,7 +221,7 @@ pub fn Evening.attempt(edit self, move: Move) -> Refusal? {
 }
 
 pub fn Evening.advance(edit self) {
-  claim @now == old @now + 1 and @score == old @score and @is_practice == old @is_practice
+  claim @now == old @now + 1 and @music == old @music and @is_practice == old @is_practice
 
   // The forecast stands until its tick, and then it's recorded, once.
   claim if (old self).forecast() is some(expected) and expected.tick == @now {
@@ -250,8 +249,8 @@ pub fn Evening.advance(edit self) {
   claim if old @building is none and @building is some(fresh) {
     40 <= fresh.size <= 50
       and 10 <= @now - last_sneeze(@landings) <= 20
-      and @now < @score.notes.size
-      and match @score.note_at(@now).movement {
+      and @now < @music.notes.size
+      and match @music.note_at(@now).movement {
         :adagio => 20 <= fresh.due_in <= 22
         :nocturne => 17 <= fresh.due_in <= 19
         :finale => 14 <= fresh.due_in <= 16
@@ -275,8 +274,8 @@ pub fn Evening.advance(edit self) {
     coming.build()
   } else if @calm_left > 1 {
     @calm_left -= 1
-  } else if @now + 1 < @score.notes.size and @complainer() is none {
-    shortest = Int(@score.note_at(@now + 1).movement.shortest_fuse)
+  } else if @now + 1 < @music.notes.size and @complainer() is none {
+    shortest = Int(@music.note_at(@now + 1).movement.shortest_fuse)
     size = @rng.between(sneeze.smallest_first_size, sneeze.largest_first_size)
     @building = Sneeze.new(size, @rng.between(shortest, shortest + 2))
   }

@@ -46,7 +46,7 @@ test "a move does nothing while the nose is calm" {
 
 test "a sneeze that's held past the last note lands in the applause before the evening ends" {
   var evening = Evening.new(1)
-  evening.now = evening.score.notes.size - 1
+  evening.now = evening.music.notes.size - 1
   evening.building = Sneeze.new(40, 22)
   _ = evening.attempt(:pinch)
   while not evening.is_over() { evening.advance() }
@@ -83,7 +83,7 @@ test "every tickle comes out once, on time and at its exact size" (seed: Int, st
 }
 
 test "the largest tickle can be hidden, whichever tick it starts on" (seed: Int) {
-  music = Evening.new(seed).score
+  music = Evening.new(seed).music
   var hopeless = List<(Int, Int)>()
   for start, note in music.notes {
     shortest = Int(note.movement.shortest_fuse)
@@ -231,7 +231,7 @@ test "an evening is the same as its practice, until somebody runs out of patienc
 fn checksum_of(concert: Int) -> u32 {
   var evening = Evening.new(concert, is_practice: true)
   while not evening.is_over() { evening.advance() }
-  crc.crc32(0, "{evening.score.notes} {evening.landings}")
+  crc.crc32(0, "{evening.music.notes} {evening.landings}")
 }
 
 // People pass concert numbers around, so only change these if the concerts are meant to change.

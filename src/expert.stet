@@ -2,7 +2,7 @@
 // They take a second to react, and then press at most one key on each tick.
 import ./cover
 import ./evening { Evening }
-import ./score { Note, Score }
+import ./music { Music, Note }
 import ./sneeze { Move }
 
 const reaction_ticks = 5
@@ -25,7 +25,7 @@ pub fn hide_next_tickle(edit tonight: Evening) {
   tonight.advance()
   fresh = tonight.building else return
   due = tonight.now + fresh.due_in
-  target = find_cover(tonight.score, due)
+  target = find_cover(tonight.music, due)
   for waited in 0..reaction_ticks {
     invariant tonight.building is some(coming)
       and coming.due_in == fresh.due_in - waited
@@ -45,7 +45,7 @@ fn has_tickle_next(take tonight: Evening) -> Bool {
 }
 
 // Finds the tick of a note that would hide a tickle that's due on this tick.
-fn find_cover(music: Score, due: Size) -> Size {
+fn find_cover(music: Music, due: Size) -> Size {
   require due <= music.notes.size + 100
   claim never panics
   claim cover.is_cover(music.note_at(result), result - due)
@@ -82,7 +82,7 @@ spec fn is_on_course(tonight: Evening, target: Size) -> Bool {
   }
 
   has_time
-    and coming.size + cover.growth_for(shift) <= min(tonight.score.note_at(target).loudness + 6, 96)
+    and coming.size + cover.growth_for(shift) <= min(tonight.music.note_at(target).loudness + 6, 96)
 }
 
 fn steer(edit tonight: Evening, target: Size) {

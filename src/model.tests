@@ -2,7 +2,7 @@
 import extra/tui { Color, Style }
 import ./hall { Neighbor }
 import ./evening { Evening }
-import ./score { Score, Source }
+import ./music { Music, Source }
 import ./screen
 
 const fades: [(Neighbor, Int); 7] = [
@@ -24,26 +24,26 @@ pub data Outcome {
   turned: List<Neighbor>,
 }
 
-pub fn sound_at(score: Score, tick: Int) -> (Source, Int) {
+pub fn sound_at(music: Music, tick: Int) -> (Source, Int) {
   if tick < 0 { return (:strings, 0) }
-  note = score.notes.get(tick) else return (:applause, 90)
+  note = music.notes.get(tick) else return (:applause, 90)
   (note.source, note.loudness)
 }
 
-pub fn Outcome.new(score: Score, tick: Int, size: Int) -> Outcome {
-  (source, music) = sound_at(score, tick)
-  turned = fades.filter(((_, fade)) => size - fade > music).map(((neighbor, _)) => neighbor)
-  Outcome { tick, size, at_next_seat: size - 6, music, source, turned }
+pub fn Outcome.new(music: Music, tick: Int, size: Int) -> Outcome {
+  (source, loudness) = sound_at(music, tick)
+  turned = fades.filter(((_, fade)) => size - fade > loudness).map(((neighbor, _)) => neighbor)
+  Outcome { tick, size, at_next_seat: size - 6, music: loudness, source, turned }
 }
 
 // The sneeze that's building, if it's left alone.
 pub fn coming(tonight: Evening) -> Outcome? {
   building = try tonight.building
-  Outcome.new(tonight.score, tonight.now + building.due_in, building.size)
+  Outcome.new(tonight.music, tonight.now + building.due_in, building.size)
 }
 
 pub fn landed(tonight: Evening) -> List<Outcome> {
-  tonight.landings.map(landing => Outcome.new(tonight.score, landing.tick, landing.size))
+  tonight.landings.map(landing => Outcome.new(tonight.music, landing.tick, landing.size))
 }
 
 // Everyone's patience at the start of a concert, in the chart's order.

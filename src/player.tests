@@ -2,7 +2,7 @@
 // press at most one key on each tick.
 import ./evening { Evening }
 import ./hall
-import ./score { Score }
+import ./music { Music }
 import ./sneeze { Move, Sneeze }
 
 const reaction_ticks = 5
@@ -19,7 +19,7 @@ fn perform(seed: Int) -> (Evening, Map<Int, Move>) {
   var tonight = Evening.new(seed), moves = Map<Int, Move>()
   while not tonight.is_over() {
     if tonight.building is some(coming) {
-      keys = plan(tonight.score, tonight.now, coming) else panic("no way to hide it")
+      keys = plan(tonight.music, tonight.now, coming) else panic("no way to hide it")
       for key in keys {
         if key is some(move) {
           expect tonight.attempt(move) is none
@@ -38,7 +38,7 @@ fn perform(seed: Int) -> (Evening, Map<Int, Move>) {
 }
 
 // Finds a way to hide a sneeze, with as few pinches as it can.
-pub fn plan(music: Score, now: Size, coming: Sneeze) -> Plan? {
+pub fn plan(music: Music, now: Size, coming: Sneeze) -> Plan? {
   for pinches in 0..=7 {
     for breaths in 0..=2 {
       for glances in 0..=6 {

@@ -3,7 +3,7 @@ import extra/tui { Color, Frame, Style }
 import ./evening { Evening, Landing }
 import ./hall { Loudness }
 import ./paint { Row }
-import ./score { Source }
+import ./music { Source }
 import ./sneeze { Sneeze }
 
 // A cell has eight levels, so every loudness has its own height.
@@ -80,7 +80,7 @@ fn draw_music(edit stage: Frame, floor: Row, tonight: Evening) {
   var labeled: Source? = none
   for column in max(column_of(0, tonight), 0)..paint.columns {
     tick = tonight.now + column - now_column
-    note = tonight.score.note_at(tick)
+    note = tonight.music.note_at(tick)
     style = Style { color: color_of(note.source), dim: tick < tonight.now }
     if tonight.building is some(coming) and tick > tonight.now {
       draw_bar(edit stage, column, floor, height_against(coming, note.loudness), style)

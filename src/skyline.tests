@@ -28,7 +28,7 @@ test "each column is as tall as its music, or stops under the dashed line if tha
 
     cells = picture(tonight)
     for column in 0..80 {
-      music = tonight.score.note_at(tonight.now + column - 9).loudness
+      music = tonight.music.note_at(tonight.now + column - 9).loudness
       needed = if column > 9 { model.coming(tonight)?.at_next_seat else 0 } else { 0 }
       is_behind_line = music < needed and music.ceil_div(8) == needed.ceil_div(8)
       expect height_at(cells, column) == if is_behind_line { music / 8 * 8 } else { music }
@@ -103,7 +103,7 @@ fn timeline_cell(tick: Int, now: Int, coming: Outcome?, landed: [Outcome]) -> Ce
 
 // The cell for the eight levels of loudness above `base`. What's in front comes first.
 fn sky_cell(tick: Int, base: Int, tonight: Evening, coming: Outcome?) -> Cell {
-  (source, music) = model.sound_at(tonight.score, tick)
+  (source, music) = model.sound_at(tonight.music, tick)
   is_behind_line =
     coming is some(outcome) and tick > tonight.now and music < outcome.at_next_seat <= base + 8
   has_music = music > base and not is_behind_line
@@ -136,15 +136,15 @@ fn check_names(tonight: Evening, coming: Outcome?, seen: Screen) {
   var names = List.filled(80, ' ')
   for column in 0..80 {
     tick = tonight.now + column - 9
-    (source, music) = model.sound_at(tonight.score, tick)
-    if music < 56 or model.sound_at(tonight.score, tick - 1).1 >= 56 { continue }
+    (source, music) = model.sound_at(tonight.music, tick)
+    if music < 56 or model.sound_at(tonight.music, tick - 1).1 >= 56 { continue }
     for index, letter in source.name.char_list() {
       at = column - 1 - source.name.size + index
       if at >= 0 { names[at] = letter }
     }
   }
 
-  if tonight.now >= tonight.score.notes.size {
+  if tonight.now >= tonight.music.notes.size {
     for index, letter in "applause".char_list() { names[index] = letter }
   }
 
@@ -202,7 +202,7 @@ fn check_dashed_line(state: App, seen: Screen) {
   coming = model.coming(tonight) else return
   row = seen.cells.find_where(cells => cells.any(cell => cell.glyph == '╌'))
   for column in 10..80 {
-    there = Outcome.new(tonight.score, tonight.now + column - 9, coming.size)
+    there = Outcome.new(tonight.music, tonight.now + column - 9, coming.size)
     if row is some(line) {
       expect screen.blocks.has(seen.cells[line][column].glyph) == there.turned.is_empty()
     } else {
@@ -236,7 +236,7 @@ test "the ▲ stays in view as a sneeze winds up" {
 
 test "the applause keeps its name while it fills the skyline" {
   var mine = seat.at_first_tickle(7, is_practice: true), ticks_filled = 0
-  last_note = mine.state.evening.score.notes.size
+  last_note = mine.state.evening.music.notes.size
   while mine.state.evening.now < last_note - 10 { mine.state.advance() }
   while mine.state.phase is :playing {
     expect mine.screen().style_of(1, "applause") == Style { color: model.color(:applause) }

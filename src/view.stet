@@ -164,8 +164,8 @@ fn draw_review(edit stage: Frame, state: App) {
 
 fn draw_header(edit stage: Frame, state: App) {
   tonight = state.evening
-  stage.put(1, 0, tonight.score.note_at(tonight.now).movement.title, paint.strong)
-  ticks_left = max(tonight.score.notes.size - tonight.now, 0)
+  stage.put(1, 0, tonight.music.note_at(tonight.now).movement.title, paint.strong)
+  ticks_left = max(tonight.music.notes.size - tonight.now, 0)
   stage.append("  {(app.tick_time * ticks_left).seconds()}s to go", paint.faint)
 
   hidden = tonight.sneezes_hidden()

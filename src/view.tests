@@ -131,7 +131,7 @@ test "R plays the same concert again and Enter the next, with the stakes afresh"
   mine.press(key)
   mine.wait(10)
   expect mine.shows("Score 0 ") and mine.screen() == fresh.screen()
-  expect mine.state.seed == concert and mine.state.evening.score == fresh.state.evening.score
+  expect mine.state.seed == concert and mine.state.evening.music == fresh.state.evening.music
 }
 
 test "R does nothing until the chart" {
@@ -145,13 +145,13 @@ test "R does nothing until the chart" {
 
 fn check_header(state: App, seen: Screen) {
   tonight = state.evening
-  title = match tonight.score.notes.get(tonight.now)?.movement {
+  title = match tonight.music.notes.get(tonight.now)?.movement {
     some(:adagio) => "II. Adagio"
     some(:nocturne) => "III. Notturno"
     some(:finale) | none => "IV. Finale, pianissimo"
   }
 
-  seconds = max(tonight.score.notes.size - tonight.now, 0) / 5
+  seconds = max(tonight.music.notes.size - tonight.now, 0) / 5
   landed = model.landed(tonight)
   hidden = landed.count(outcome => outcome.turned.is_empty())
   heads = landed.flat_map(outcome => outcome.turned).size

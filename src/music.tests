@@ -1,14 +1,14 @@
-fn score_for(seed: Int) -> Score {
+fn music_for(seed: Int) -> Music {
   var rng = random.new(seed)
   compose(edit rng)
 }
 
 test "a seed always gives the same music, and another gives different music" {
-  expect score_for(1) == score_for(1) and score_for(1) != score_for(2)
+  expect music_for(1) == music_for(1) and music_for(1) != music_for(2)
 }
 
 test "the concert opens with the slow movement, and is mostly quiet" (seed: Int) {
-  notes = score_for(seed).notes
+  notes = music_for(seed).notes
   var movements = notes.map(note => note.movement)
   movements.dedup()
   expect movements == [:adagio, :nocturne, :finale]
@@ -16,7 +16,7 @@ test "the concert opens with the slow movement, and is mostly quiet" (seed: Int)
 }
 
 test "every movement has cymbals that would hide the largest sneeze" (seed: Int) {
-  notes = score_for(seed).notes
+  notes = music_for(seed).notes
   for movement in Movement.all {
     expect notes.any(
       note => note.movement == movement
@@ -27,13 +27,13 @@ test "every movement has cymbals that would hide the largest sneeze" (seed: Int)
 }
 
 test "applause follows the last note, and doesn't stop" {
-  score = score_for(1)
-  expect score.note_at(score.notes.size - 1).source == :strings
-  expect score.note_at(score.notes.size + each(0, 1_000_000)).source == :applause
+  music = music_for(1)
+  expect music.note_at(music.notes.size - 1).source == :strings
+  expect music.note_at(music.notes.size + each(0, 1_000_000)).source == :applause
 }
 
 test "each movement has four peaks, narrower than the last movement's" (seed: Int) {
-  peaks = score_for(seed).notes
+  peaks = music_for(seed).notes
     .chunks_by(note => note.source)
     .filter(run => run[0].source is :horns | :timpani | :cymbals)
   widths = peaks.map(run => {
@@ -48,7 +48,7 @@ test "each movement has four peaks, narrower than the last movement's" (seed: In
 }
 
 test "between two movements, there's coughing that would hide a sneeze" (seed: Int) {
-  notes = score_for(seed).notes
+  notes = music_for(seed).notes
   covers =
     notes.filter(note => note.source is :coughing and hall.who_hears(66, note.loudness).is_empty())
   expect covers.map(note => note.movement) == [:adagio, :adagio, :nocturne, :nocturne]

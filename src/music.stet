@@ -16,7 +16,7 @@ pub table Movement | title: Str               | peak_ticks: u8 | shortest_fuse: 
 
 pub data Note { movement: Movement, source: Source, loudness: Loudness }
 
-pub type Score { pub readonly notes: List<Note> }
+pub type Music { pub readonly notes: List<Note> }
   // Wherever a sneeze is due, it has cover. In the last 20 ticks, it has the applause.
   claim cover.is_fair(@notes, @notes.size - 20)
   claim is_in_order(@notes)
@@ -34,7 +34,7 @@ const ovation = Note { movement: :finale, source: :applause, loudness: 90 }
 // Each movement has a phrase that ends with each of these, in any order.
 const phrase_endings: [Source; 4] = [:horns, :timpani, :cymbals, :cymbals]
 
-pub fn Score.note_at(self, tick: Int) -> Note {
+pub fn Music.note_at(self, tick: Int) -> Note {
   require tick >= 0
   claim if @notes.get(tick) is some(written) {
     result == written
@@ -47,7 +47,7 @@ pub fn Score.note_at(self, tick: Int) -> Note {
   if tick < @notes.size { @notes[tick] } else { ovation }
 }
 
-pub fn compose(edit rng: Rng) -> Score {
+pub fn compose(edit rng: Rng) -> Music {
   var notes = List<Note>()
   for index, movement in Movement.all {
     // Only the end of the finale has to lean on the applause.
@@ -59,7 +59,7 @@ pub fn compose(edit rng: Rng) -> Score {
     notes += more
   }
 
-  Score { notes }
+  Music { notes }
 }
 
 fn compose_movement(edit rng: Rng, movement: Movement) -> List<Note> {
