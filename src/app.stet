@@ -243,13 +243,13 @@ fn App.entry(self) -> Best? {
     == (@evening.is_over()
       and not @evening.is_practice
       and every neighbor: Neighbor { @evening.patience.left(neighbor) > 0 })
-  claim if result is some(entry) { entry.score == @evening.points() and entry.concert == @seed }
+  claim if result is some(entry) { entry.score == @evening.score() and entry.concert == @seed }
 
   if @phase is not :review or @evening.is_practice or @evening.complainer() is not none {
     return none
   }
 
-  Best { score: @evening.points(), concert: @seed }
+  Best { score: @evening.score(), concert: @seed }
 }
 
 // Finds out what the best score is now, after entering this evening's if it counts, or else the

@@ -14,8 +14,8 @@ with Fs, Disk, FileInfo, FileControl = FakeDisk.new()
 
 const best_file: Path = "best"
 
-fn save(points: Int, concert: u32) {
-  Fs.files["best"] = "\{\"score\":{points},\"concert\":{concert}}".into_bytes()
+fn save(score: Int, concert: u32) {
+  Fs.files["best"] = "\{\"score\":{score},\"concert\":{concert}}".into_bytes()
 }
 
 fn saved() -> Best? { best.look_up(best_file).best }
@@ -51,23 +51,23 @@ fn last_tick(edit mine: Seat) -> Text {
   mine.screen().lines[18].trim()
 }
 
-fn full_marks() -> Size { player.play_well(7).points() }
+fn full_marks() -> Size { player.play_well(7).score() }
 
 test "a new best is saved as the chart appears, and is announced for as long as that's up" {
-  points = full_marks()
-  if each(false, true) { save(points - 1, 3) }
+  score = full_marks()
+  if each(false, true) { save(score - 1, 3) }
   before = saved()
   var mine = before_chart()
   expect saved() == before
   for _ in 0..3 {
-    expect last_tick(edit mine) == "Score {points}   A new best!   Best {points} (concert 7)"
-    expect saved() == Best { score: points, concert: 7 }
+    expect last_tick(edit mine) == "Score {score}   A new best!   Best {score} (concert 7)"
+    expect saved() == Best { score: score, concert: 7 }
     mine.press("pbg ")
   }
 
   mine.press("r")
   while mine.state.phase is :playing { mine.wait(1) }
-  expect mine.screen().lines[18].ends_with("   Best {points} (concert 7)")
+  expect mine.screen().lines[18].ends_with("   Best {score} (concert 7)")
     and not mine.shows("new best")
 }
 
@@ -86,7 +86,7 @@ test "being shown out doesn't count, and nor does practice" {
   has_best = each(false, true)
   if has_best { save(1, 3) }
   line = last_tick(edit mine)
-  expect mine.state.evening.points() > 100 and mine.shows("shown out") != is_practice
+  expect mine.state.evening.score() > 100 and mine.shows("shown out") != is_practice
   expect line.ends_with(if has_best { "   Best 1 (concert 3)" } else { "   No best score yet" })
   expect not line.contains("new best") and Fs.changes_tried == 0
 }
@@ -100,7 +100,7 @@ test "leaving on the last tick saves nothing" {
 test "with a file that isn't understood, every chart says that scores can't be saved" {
   Fs.files["best"] = copy "banana".bytes
   var mine = before_chart(each(false, true), good_sneezes: each(0, 99))
-  expect last_tick(edit mine).ends_with("core {mine.state.evening.points()}")
+  expect last_tick(edit mine).ends_with("core {mine.state.evening.score()}")
   expect mine.shows("Scores can't be saved: ~/.hold-that-sneeze isn't understood")
   expect Fs.files.get("best") == some("banana".bytes)
 }
@@ -196,7 +196,7 @@ fn check_sitting(first_concert: u32, rounds: [Round]) {
   for index, round in rounds {
     mine.press(if round.is_replay and index > 0 { "r" } else { "\r" })
     play_on(edit mine.state, if round.plays_well { 99 } else { 0 }, 1)
-    own = Best { score: mine.state.evening.points(), concert: mine.state.seed }
+    own = Best { score: mine.state.evening.score(), concert: mine.state.seed }
     counts = mine.state.evening.complainer() is none
     is_my_highest = counts and counted.all(earlier => beats(own, earlier))
     if counts { counted.push(own) }
@@ -237,18 +237,18 @@ test "any chart that can save leaves the highest score of the sitting, and the e
 }
 
 test "a skip to the chart saves a new best, which F there leaves announced" {
-  points = full_marks()
+  score = full_marks()
   var mine = before_chart(ticks_left: 3)
   end = mine.state.evening.now + 3
   for _ in 0..2 {
     mine.press(each("f", "ff"))
     expect mine.state.evening.now == end
-    expect mine.shows("Score {points}   A new best!   Best {points} (concert 7)")
+    expect mine.shows("Score {score}   A new best!   Best {score} (concert 7)")
   }
 
   var next = Seat { ..Seat.new(1), best_file }
   next.state.update_standing(best_file)
-  expect next.shows("take your seat") and next.shows("Best {points} (concert 7)")
+  expect next.shows("take your seat") and next.shows("Best {score} (concert 7)")
 }
 
 test "a skip to the chart is saved even if the next key leaves it at once" {

@@ -41,7 +41,7 @@ pub fn draw(edit stage: Frame, tonight: Evening, standing: Standing) {
     draw_music_legend(edit stage, floor + 3)
   }
 
-  draw_points(edit stage, floor + 4, tonight)
+  draw_score(edit stage, floor + 4, tonight)
   append_standing(edit stage, standing)
   draw_neighbors(edit stage, floor + 5, tonight)
 }
@@ -97,9 +97,9 @@ fn draw_music_legend(edit stage: Frame, row: Row) {
   }
 }
 
-fn draw_points(edit stage: Frame, row: Row, tonight: Evening) {
+fn draw_score(edit stage: Frame, row: Row, tonight: Evening) {
   label = if tonight.is_practice { "Practice score" } else { "Score" }
-  stage.put(1, row, "{label} {tonight.points()}", paint.strong)
+  stage.put(1, row, "{label} {tonight.score()}", paint.strong)
 }
 
 fn append_standing(edit stage: Frame, standing: Standing) {

@@ -145,7 +145,7 @@ pub fn Evening.threat(self) -> Neighbor? {
   if @building is none { none } else { who_complains(@patience_ahead(), @is_practice) }
 }
 
-pub fn Evening.points(self) -> Size {
+pub fn Evening.score(self) -> Size {
   claim result == @landings.sum(landing => earned(landing, @music))
 
   @landings.sum(landing => landing.points())
@@ -232,10 +232,9 @@ pub fn Evening.advance(edit self) {
 
   // It costs and earns just what was forecast, and nothing else costs or earns anything.
   claim if (old self).forecast() is some(expected) and expected.tick == @now {
-    @patience == (old self).patience_ahead()
-      and @points() == (old self).points() + expected.points()
+    @patience == (old self).patience_ahead() and @score() == (old self).score() + expected.points()
   } else {
-    @patience == old @patience and @points() == (old self).points()
+    @patience == old @patience and @score() == (old self).score()
   }
 
   claim if (old self).forecast() is some(expected) and expected.tick != @now {

@@ -151,16 +151,16 @@ test "concert 0 wears the neighbors down, until a tie scores and gives a little 
   expect evening.wait_for_sneeze(1) == (44, 22)
   expect levels(evening.patience) == [76, 134, 140, 140, 134, 140, 146]
   _ = evening.wait_for_sneeze(5)
-  expect levels(evening.patience) == [33, 52, 79, 79, 52, 79, 103] and evening.points() == 0
+  expect levels(evening.patience) == [33, 52, 79, 79, 52, 79, 103] and evening.score() == 0
   expect evening.wait_for_sneeze(6) == (44, 38)
-  expect levels(evening.patience) == [38, 57, 84, 84, 57, 84, 108] and evening.points() == 44
+  expect levels(evening.patience) == [38, 57, 84, 84, 57, 84, 108] and evening.score() == 44
 }
 
 test "a sneeze under the cymbals scores double, and nobody gets more than they started with" {
   var evening = at_first_tickle(7)
   _ = evening.attempt(:pinch)
   expect evening.wait_for_sneeze(1).0 == 56 and evening.landings[0].note.source is :cymbals
-  expect levels(evening.patience) == [80, 150, 150, 150, 150, 150, 150] and evening.points() == 112
+  expect levels(evening.patience) == [80, 150, 150, 150, 150, 150, 150] and evening.score() == 112
 }
 
 test "patience and points agree with the model all evening" (seed: Int, steps: List<Move?>) {
@@ -170,7 +170,7 @@ test "patience and points agree with the model all evening" (seed: Int, steps: L
       if step is some(move) { _ = evening.attempt(move) } else { evening.advance() }
       landed = model.landed(evening)
       expect levels(evening.patience) == model.patience_after(seed, landed)
-      expect evening.points() == landed.sum(outcome => outcome.points())
+      expect evening.score() == landed.sum(outcome => outcome.points())
     }
   }
 }
@@ -184,7 +184,7 @@ test "in concert 0, the duchess calls the usher, who comes ten ticks later" {
     evening.advance()
   }
 
-  expect (evening.now, evening.landings.size, evening.points()) == (307, 9, 44)
+  expect (evening.now, evening.landings.size, evening.score()) == (307, 9, 44)
 }
 
 test "in concert 8, the touchy duchess holds on with 3, and only practice goes on after that" {

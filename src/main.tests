@@ -46,7 +46,7 @@ test "a whole concert saves its score in the home folder, unless it's practice" 
   } else {
     expect Fs.files.keys() == ["/home/ada/.hold-that-sneeze"]
     expect io.read_text("/home/ada/.hold-that-sneeze")
-      == "\{\"score\":{player.play_well(7).points()},\"concert\":7}"
+      == "\{\"score\":{player.play_well(7).score()},\"concert\":7}"
   }
 }
 

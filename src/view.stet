@@ -135,7 +135,7 @@ fn draw_concert(edit stage: Frame, state: App) {
 
   usher.draw_warning(edit stage, 17, state.evening)
   audience.draw(edit stage, 18, state.evening)
-  draw_points(edit stage, 21, state.evening)
+  draw_score(edit stage, 21, state.evening)
   nose.draw_keys(edit stage, 23, state)
   if state.phase is :paused {
     paint.centered(edit stage, 22, "Paused. Space resumes, and Q leaves.", paint.strong)
@@ -146,8 +146,8 @@ fn draw_concert(edit stage: Frame, state: App) {
   }
 }
 
-fn draw_points(edit stage: Frame, row: Int, tonight: Evening) {
-  stage.put(1, row, "Score {tonight.points()}", paint.strong)
+fn draw_score(edit stage: Frame, row: Int, tonight: Evening) {
+  stage.put(1, row, "Score {tonight.score()}", paint.strong)
   if tonight.forecast() is some(landing) {
     stage.append("   This sneeze +{landing.points()}", skyline.style_of(landing))
   }

@@ -127,7 +127,7 @@ test "R plays the same concert again and Enter the next, with the stakes afresh"
   var mine = seat.at_first_tickle(0, is_practice)
   var fresh = seat.at_first_tickle(concert, is_practice)
   while mine.state.phase is :playing { mine.state.advance() }
-  expect mine.shows("R: replay") and mine.state.evening.points() > 0
+  expect mine.shows("R: replay") and mine.state.evening.score() > 0
   mine.press(key)
   mine.wait(10)
   expect mine.shows("Score 0 ") and mine.screen() == fresh.screen()
@@ -163,18 +163,18 @@ test "the movement, the time and the tally are right all evening" {
   seat.watch(7, each(seat.habits), 1000, check_header)
 }
 
-fn check_points(state: App, seen: Screen) {
-  var points = " Score {model.landed(state.evening).sum(outcome => outcome.points())}"
+fn check_score(state: App, seen: Screen) {
+  var line = " Score {model.landed(state.evening).sum(outcome => outcome.points())}"
   if model.coming(state.evening) is some(outcome) {
-    points.add("   This sneeze +{outcome.points()}")
+    line.add("   This sneeze +{outcome.points()}")
     expect seen.style_of(21, "This sneeze") == outcome.style()
   }
 
-  expect seen.lines[21] == points.pad_end(45) + "Patience is by each name. * touchy"
+  expect seen.lines[21] == line.pad_end(45) + "Patience is by each name. * touchy"
 }
 
 test "the score, and what the sneeze would earn, are right all evening" {
-  seat.watch(7, each(seat.habits), 1000, check_points)
+  seat.watch(7, each(seat.habits), 1000, check_score)
 }
 
 test "a move is commented on for four ticks" {
