@@ -9,7 +9,7 @@ pub const tick_time = 200ms
 // A skip lets this many ticks pass, unless something on the way stops it.
 const skip_ticks = 10
 
-pub type Phase = foyer | playing | paused | review
+pub type Phase = opening | playing | paused | chart
 
 // The player's latest move, for the screen to comment on.
 pub data Attempt { tick: Size, move: Move, refusal: Refusal? }
@@ -17,22 +17,22 @@ pub data Attempt { tick: Size, move: Move, refusal: Refusal? }
 pub type App {
   pub readonly seed: u32,
   pub readonly evening: Evening,
-  pub readonly phase: Phase = :foyer,
+  pub readonly phase: Phase = :opening,
   pub readonly last_attempt: Attempt? = none,
   pub readonly beat_restarts: u32 = 0,
   pub readonly standing: Standing = Standing {},
   pub readonly waiting: Best? = none,  // the highest score that counts, but couldn't be saved
 }
-  // The chart is up exactly when the evening is over, and no music plays in the foyer.
-  claim (@phase is :review) == @evening.is_over()
-  claim if @phase is :foyer { @evening.now == 0 }
+  // The chart is up exactly when the evening is over, and no music plays on the opening screen.
+  claim (@phase is :chart) == @evening.is_over()
+  claim if @phase is :opening { @evening.now == 0 }
 
   // Nothing that the player does can lose a score that's waiting.
   claim every method except [update_standing, retry_save] { @waiting == old @waiting }
 
 pub fn App.new(seed: u32, is_practice: Bool) -> App {
   claim never panics
-  claim result.seed == seed and result.phase is :foyer and result.last_attempt is none
+  claim result.seed == seed and result.phase is :opening and result.last_attempt is none
   claim identical(result.evening, Evening.new(seed, is_practice))
 
   App { seed, evening: Evening.new(seed, is_practice) }
@@ -42,7 +42,7 @@ pub fn App.new(seed: u32, is_practice: Bool) -> App {
 pub fn App.play(edit self) {
   claim never panics
   claim @phase is :playing
-  claim if old @phase is :review {
+  claim if old @phase is :chart {
     @seed == old @seed +% 1
       and identical(@evening, Evening.new(@seed, old @evening.is_practice))
       and @last_attempt is none
@@ -50,7 +50,7 @@ pub fn App.play(edit self) {
     @seed == old @seed and identical(@evening, old @evening)
   }
 
-  if @phase is :review {
+  if @phase is :chart {
     self = App { ..App.new(@seed +% 1, @evening.is_practice), waiting: @waiting }
   }
 
@@ -60,7 +60,7 @@ pub fn App.play(edit self) {
 // From the chart, plays the same concert again.
 pub fn App.replay(edit self) {
   claim never panics
-  claim if old @phase is :review {
+  claim if old @phase is :chart {
     @phase is :playing
       and @seed == old @seed
       and identical(@evening, Evening.new(@seed, old @evening.is_practice))
@@ -69,7 +69,7 @@ pub fn App.replay(edit self) {
     identical(self, old self)
   }
 
-  if @phase is not :review { return }
+  if @phase is not :chart { return }
   self = App { ..App.new(@seed, @evening.is_practice), waiting: @waiting }
   @phase = :playing
 }
@@ -126,7 +126,7 @@ pub fn App.advance(edit self) {
 
   // One tick passes during play, and none at any other time.
   claim if old @phase is :playing {
-    identical(@evening, after_tick(old @evening)) and @phase is :playing | :review
+    identical(@evening, after_tick(old @evening)) and @phase is :playing | :chart
   } else {
     identical(self, old self)
   }
@@ -159,7 +159,7 @@ pub fn App.advance(edit self) {
 
   if @phase is not :playing { return }
   @evening.advance()
-  if @evening.is_over() { @phase = :review }
+  if @evening.is_over() { @phase = :chart }
 }
 
 // The last ticks before the point of no return can't be skipped, so that it's always seen coming.
@@ -184,7 +184,7 @@ pub fn App.skip(edit self) {
   claim if (old self).can_skip() {
     1 <= @evening.now - old @evening.now <= 10
       and (@evening.now == old @evening.now + 10
-        or @phase is :review
+        or @phase is :chart
         or (old @evening.building is none and @evening.building is not none)
         or (@evening.building is some(coming) and coming.no_return_in() == 2))
   } else {
@@ -245,7 +245,7 @@ fn App.entry(self) -> Best? {
       and every neighbor: Neighbor { @evening.patience.left(neighbor) > 0 })
   claim if result is some(entry) { entry.score == @evening.score() and entry.concert == @seed }
 
-  if @phase is not :review or @evening.is_practice or @evening.complainer() is not none {
+  if @phase is not :chart or @evening.is_practice or @evening.complainer() is not none {
     return none
   }
 

@@ -143,7 +143,7 @@ test "each sneeze has its own two bars, for as many as 36 sneezes" {
   check_bars(picks.map(pick => outcomes[pick]), Screen.new(stage))
 }
 
-test "the review depends on how the evening went" {
+test "the verdict depends on how the evening went" {
   perfect = player.play_well(7)
   check_chart(7, perfect)
   expect chart_of(perfect).contains("perfect stillness")
@@ -163,7 +163,7 @@ test "with 17 sneezes, the neighbors' bars are scaled down" {
   expect lines[20].starts_with(" Duchess (0)     turned 16 {"■".repeat(13)} ")
 }
 
-test "each review has its share of heard sneezes" {
+test "each verdict has its share of heard sneezes" {
   (heard, words) = each(
     (0, "perfect stillness"),
     (1, "slight draft"),

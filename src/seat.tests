@@ -68,7 +68,7 @@ fn watch_from(take start: Seat, habit: Str, ticks: Int, check: fn(App, Screen)) 
       }
 
       seen = seat.screen()
-      if seat.state.phase is :review or seat.state.evening.now > ticks { return }
+      if seat.state.phase is :chart or seat.state.evening.now > ticks { return }
       check(seat.state, seen)
     }
   }

@@ -61,7 +61,7 @@ pub fn show(edit state: App, best_file: Path?) {
     }
 
     // Either a tick or a skip may have brought the chart.
-    if was_playing and state.phase is :review { state.update_standing(best_file) }
+    if was_playing and state.phase is :chart { state.update_standing(best_file) }
 
     if fits {
       ui.canvas((edit frame) => {
@@ -86,8 +86,8 @@ fn handle_keys(edit state: App) {
   if ui.is_pressed(:char(' ')) {
     match state.phase {
       :playing => state.pause()
-      :foyer | :paused => state.play()
-      :review => {}
+      :opening | :paused => state.play()
+      :chart => {}
     }
   }
 }
@@ -95,15 +95,15 @@ fn handle_keys(edit state: App) {
 fn draw(state: App) -> Frame {
   var stage = Frame.new((paint.columns, paint.rows))
   match state.phase {
-    :foyer => draw_foyer(edit stage, state)
+    :opening => draw_opening(edit stage, state)
     :playing | :paused => draw_concert(edit stage, state)
-    :review => draw_review(edit stage, state)
+    :chart => draw_chart(edit stage, state)
   }
 
   stage
 }
 
-fn draw_foyer(edit stage: Frame, state: App) {
+fn draw_opening(edit stage: Frame, state: App) {
   paint.centered(edit stage, 0, "H O L D   T H A T   S N E E Z E", paint.strong)
   paint.centered(edit stage, 1, "▁▁▂▁▂▃▄▃▂▁▁▂▁▁█▄▂▁▁▂▁▂▃▂▁▁▃▅▇▇▃▂▁", paint.faint)
   for index, line in introduction.lines() { stage.put(6, 3 + index, line, paint.plain) }
@@ -156,7 +156,7 @@ fn draw_score(edit stage: Frame, row: Int, tonight: Evening) {
   stage.put(paint.columns - 1 - key.size, row, key, paint.faint)
 }
 
-fn draw_review(edit stage: Frame, state: App) {
+fn draw_chart(edit stage: Frame, state: App) {
   chart.draw(edit stage, state.evening, state.standing)
   keys = "That was concert {state.seed}.   R: replay   Enter: another concert   Q: go home"
   paint.centered(edit stage, 23, keys, paint.faint)

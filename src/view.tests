@@ -13,7 +13,7 @@ test "the concert waits for Enter or Space" {
   expect mine.shows("II. Adagio") and mine.shows("calm") and mine.state.evening.now == 3
 }
 
-test "the foyer says what each key does, and what's at stake" {
+test "the opening screen says what each key does, and what's at stake" {
   var mine = Seat.new(1)
   expect mine.screen().lines[8..24].map(line => line.trim()).join("\n") == """
     P or ↑   Pinch your nose        much later, and bigger
@@ -35,7 +35,7 @@ test "the foyer says what each key does, and what's at stake" {
     """
 }
 
-test "the foyer says if it's practice" {
+test "the opening screen says if it's practice" {
   var mine = Seat.new(1, is_practice: true)
   expect mine.shows("This is practice") and not mine.shows("usher")
 }
@@ -430,7 +430,7 @@ test "after a skip, the music keeps its beat" {
   }
 }
 
-test "F does nothing in the foyer, or in a pause, where it's dim" {
+test "F does nothing on the opening screen, or in a pause, where it's dim" {
   var mine = Seat.new(0)
   mine.press("fF")
   mine.wait(3)
