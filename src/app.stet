@@ -1,7 +1,5 @@
 // Which screen is up, and what the player can do there.
-import ./best { Best, Standing }
 import ./evening { Evening }
-import ./hall { Neighbor }
 import ./sneeze { Move, Refusal }
 
 pub const tick_time = 200ms
@@ -20,15 +18,10 @@ pub type App {
   pub readonly phase: Phase = :opening,
   pub readonly last_attempt: Attempt? = none,
   pub readonly beat_restarts: u32 = 0,
-  pub readonly standing: Standing = Standing {},
-  pub readonly waiting: Best? = none,  // the highest score that counts, but couldn't be saved
 }
   // The chart is up exactly when the evening is over, and no music plays on the opening screen.
   claim (@phase is :chart) == @evening.is_over()
   claim if @phase is :opening { @evening.now == 0 }
-
-  // Nothing that the player does can lose a score that's waiting.
-  claim every method except [update_standing, retry_save] { @waiting == old @waiting }
 
 pub fn App.new(seed: u32, is_practice: Bool) -> App {
   claim never panics
@@ -50,11 +43,7 @@ pub fn App.play(edit self) {
     @seed == old @seed and identical(@evening, old @evening)
   }
 
-  if @phase is :chart {
-    self = App { ..App.new(@seed +% 1, @evening.is_practice), waiting: @waiting }
-  }
-
-  @phase = :playing
+  if @phase is :chart { @start_concert(@seed +% 1) } else { @phase = :playing }
 }
 
 // From the chart, plays the same concert again.
@@ -69,9 +58,12 @@ pub fn App.replay(edit self) {
     identical(self, old self)
   }
 
-  if @phase is not :chart { return }
-  self = App { ..App.new(@seed, @evening.is_practice), waiting: @waiting }
-  @phase = :playing
+  if @phase is :chart { @start_concert(@seed) }
+}
+
+// Everything starts afresh, except that practice stays practice.
+fn App.start_concert(edit self, seed: u32) {
+  self = App { ..App.new(seed, @evening.is_practice), phase: :playing }
 }
 
 pub fn App.pause(edit self) {
@@ -236,81 +228,6 @@ pub fn App.notice(self) -> Int? { @evening.building?.no_return_in() }
 
 // The next tick will come a whole tick's time from now.
 pub fn App.restart_beat(edit self) { @beat_restarts = @beat_restarts +% 1 }
-
-// The evening's score, if it counts toward the best.
-fn App.entry(self) -> Best? {
-  claim (result is not none)
-    == (@evening.is_over()
-      and not @evening.is_practice
-      and every neighbor: Neighbor { @evening.patience.left(neighbor) > 0 })
-  claim if result is some(entry) { entry.score == @evening.score() and entry.concert == @seed }
-
-  if @phase is not :chart or @evening.is_practice or @evening.complainer() is not none {
-    return none
-  }
-
-  Best { score: @evening.score(), concert: @seed }
-}
-
-// Finds out what the best score is now, after entering this evening's if it counts, or else the
-// one that's waiting if that's as high.
-pub fn App.update_standing(edit self, best_file: Path?) {
-  claim identical(self, App { ..old self, standing: @standing, waiting: @waiting })
-  claim before best.submit(_, entry) { (old self).entry() == entry or old @waiting == entry }
-  claim if (old self).entry() is some(entry) and entry.beats(old @waiting) {
-    best.submit(_, entry) called
-  }
-
-  // No score that counts is forgotten, and no other waits. On a tie, the earlier one stays.
-  claim @accounts_for((old self).entry()) and @accounts_for(old @waiting)
-  claim if @waiting is some(kept) and old @waiting != kept {
-    (old self).entry() == kept and kept.beats(old @waiting)
-  }
-
-  claim if @waiting is some(kept) { kept.beats(@standing.best) and @standing.trouble is not none }
-
-  // Only this evening's own score is announced.
-  claim if @standing.is_new {
-    (old self).entry() is some(entry)
-      and entry.beats(old @waiting)
-      and any best.submit(_, sent) returned outcome { sent == entry and outcome.is_new }
-  }
-
-  if @entry() is some(entry) and entry.beats(@waiting) {
-    @standing = best.submit(best_file, entry)
-    @waiting = if entry.beats(@standing.best) { entry } else { none }
-  } else {
-    @retry_save(best_file)
-  }
-}
-
-// Reads the best score, and tries again to save the one that's waiting, if that beats it.
-pub fn App.retry_save(edit self, best_file: Path?) {
-  claim identical(self, App { ..old self, standing: @standing, waiting: @waiting })
-  claim before best.submit(_, entry) { old @waiting == entry }
-  claim @accounts_for(old @waiting) and not @standing.is_new
-  claim if @waiting is some(kept) {
-    old @waiting == kept
-      and best.submit called
-      and kept.beats(@standing.best)
-      and @standing.trouble is not none
-  }
-
-  @standing = best.look_up(best_file)
-  entry = @waiting else return
-  if entry.beats(@standing.best) {
-    @standing = Standing { ..best.submit(best_file, entry), is_new: false }
-  }
-
-  if not entry.beats(@standing.best) { @waiting = none }
-}
-
-// The file was seen to hold at least this score, or else one that's as high is waiting.
-spec fn App.accounts_for(self, counted: Best?) -> Bool {
-  entry = counted else return true
-  (@standing.best is some(saved) and saved.score >= entry.score)
-    or (@waiting is some(kept) and kept.score >= entry.score)
-}
 
 // These are for the claims above, which can't call a method that edits.
 fn after_move(take tonight: Evening, move: Move) -> Evening {

@@ -7,16 +7,16 @@ import cli
 import io
 import screen_io { ScreenIo }
 import settings
-import sockets
 import terminal
 import extra/term_ui as ui
 import ./app { App }
 import ./best
+import ./keeper { Keeper }
 import ./view
 
 // The only thing that's ever written is the score of an evening that counts.
 claim never uses files except [files.read, best.submit]
-claim never uses best.submit except [App.update_standing, App.retry_save]
+claim never uses best.submit except [Keeper.save_at_chart, Keeper.retry_save]
 
 // Nurse a sneeze through a quiet concert.
 data Options {
@@ -32,14 +32,17 @@ const random_concerts = 100_000
 // How long the program has to finish after a signal such as SIGTERM.
 const time_to_stop = 5s
 
+// All that the view may change, which the event loop needs as one value.
+data Sitting { app: App, keeper: Keeper }
+
 // Takes over the terminal, runs the view until it ends, and then puts the terminal back.
-fn run_on_screen(edit app: App, best_file: Path?) -> ui.Ending {
+fn run_on_screen(edit sitting: Sitting) -> ui.Ending {
   (ending, received) = terminal.full_screen(time_to_stop, screen => with ScreenIo = screen.io() {
     ui.run(
-      edit app,
+      edit sitting,
       ui.Options { uses_mouse: false },
       (edit draft, edit provider) => with ui.View = edit provider {
-        view.show(edit draft, best_file)
+        view.show(edit draft.app, edit draft.keeper)
       },
     )
   })
@@ -49,31 +52,17 @@ fn run_on_screen(edit app: App, best_file: Path?) -> ui.Ending {
   ending
 }
 
-// Makes a last try at a score that's waiting, and tells the player if it's lost.
-fn save_before_leaving(edit app: App, best_file: Path?) {
-  if app.waiting is none { return }
-
-  // The terminal is back to normal, so a second Ctrl-C would cut this short without a word.
-  sockets.ignore_signals([:int, :hup, :term], () => {
-    app.retry_save(best_file)
-    lost = app.waiting else return
-    trouble = app.standing.trouble else panic("a score only waits if a save failed")
-    score: LogLine = "{lost.score} (concert {lost.concert})"
-    Log.line("hold-that-sneeze: your score of {score} wasn't saved: {trouble.reason}")
-  })
-}
-
 pub fn main() -> u8 {
   options = cli.read<Options>("hold-that-sneeze") catch e { return cli.report(e) }
-  var app = App.new(options.concert else u32(Random.below(random_concerts)), options.practice)
+  concert = options.concert else u32(Random.below(random_concerts))
   best_file = settings.path("HOME/.hold-that-sneeze") catch _ { none }
-  app.update_standing(best_file)
-  ending = run_on_screen(edit app, best_file) catch e {
-    save_before_leaving(edit app, best_file)
+  var sitting = Sitting { app: App.new(concert, options.practice), keeper: Keeper.open(best_file) }
+  ending = run_on_screen(edit sitting) catch e {
+    sitting.keeper.save_before_leaving()
     return io.report(1, "hold-that-sneeze: can't use the terminal: {e}")
   }
 
-  save_before_leaving(edit app, best_file)
+  sitting.keeper.save_before_leaving()
   match ending {
     :quit => 0
     :interrupted => 130  // as a shell reports Ctrl-C

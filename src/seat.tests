@@ -2,18 +2,24 @@
 import extra/term_ui as ui
 import extra/tui { Frame }
 import ./app { App }
+import ./keeper { Keeper }
 import ./screen { Screen }
 import ./sneeze { Move }
 import ./view
 
-pub data Seat { state: App, session: ui.Session, best_file: Path? = none }
+pub data Seat { state: App, keeper: Keeper, session: ui.Session }
 
-pub fn Seat.new(seed: u32, is_practice: Bool = false) -> Seat {
-  Seat { state: App.new(seed, is_practice), session: ui.Session.new((80, 24)) }
+// With no file for the best score, the player has no home folder.
+pub fn Seat.new(seed: u32, is_practice: Bool = false, best_file: Path? = none) -> Seat {
+  Seat {
+    state: App.new(seed, is_practice),
+    keeper: Keeper.open(best_file),
+    session: ui.Session.new((80, 24)),
+  }
 }
 
-pub fn at_first_tickle(seed: u32, is_practice: Bool = false) -> Seat {
-  var seat = Seat.new(seed, is_practice)
+pub fn at_first_tickle(seed: u32, is_practice: Bool = false, best_file: Path? = none) -> Seat {
+  var seat = Seat.new(seed, is_practice, best_file)
   seat.press("\r")
   seat.wait(10)
   seat
@@ -21,7 +27,7 @@ pub fn at_first_tickle(seed: u32, is_practice: Bool = false) -> Seat {
 
 pub fn Seat.look(edit self) -> Frame {
   @session.render((edit provider) => with ui.View = edit provider {
-    view.show(edit @state, @best_file)
+    view.show(edit @state, edit @keeper)
   })
 }
 

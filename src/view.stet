@@ -3,8 +3,10 @@ import extra/term_ui as ui
 import extra/tui { Frame, Key }
 import ./app { App }
 import ./audience
+import ./best { Standing }
 import ./chart
 import ./evening { Evening }
+import ./keeper { Keeper }
 import ./nose
 import ./paint
 import ./skyline
@@ -42,7 +44,10 @@ const introduction = """
   """
 
 // This runs again after every key or timer, so it changes the state only inside a handler.
-pub fn show(edit state: App, best_file: Path?) {
+pub fn show(edit state: App, edit keeper: Keeper) {
+  // A fresh keeper would have forgotten the score that's waiting.
+  claim never uses Keeper.open
+
   ui.with_size((columns, rows) => {
     fits = columns >= paint.columns and rows >= paint.rows
     was_playing = state.phase is :playing
@@ -61,11 +66,15 @@ pub fn show(edit state: App, best_file: Path?) {
     }
 
     // Either a tick or a skip may have brought the chart.
-    if was_playing and state.phase is :chart { state.update_standing(best_file) }
+    if was_playing and state.phase is :chart { keeper.save_at_chart(state) }
 
     if fits {
       ui.canvas((edit frame) => {
-        frame.put_frame((columns - paint.columns) / 2, (rows - paint.rows) / 2, draw(state))
+        frame.put_frame(
+          (columns - paint.columns) / 2,
+          (rows - paint.rows) / 2,
+          draw(state, keeper.standing),
+        )
       })
     } else {
       ui.text("The hall needs a window of {paint.columns} by {paint.rows}. Enlarge it, or press Q.")
@@ -92,18 +101,18 @@ fn handle_keys(edit state: App) {
   }
 }
 
-fn draw(state: App) -> Frame {
+fn draw(state: App, standing: Standing) -> Frame {
   var stage = Frame.new((paint.columns, paint.rows))
   match state.phase {
-    :opening => draw_opening(edit stage, state)
+    :opening => draw_opening(edit stage, state, standing)
     :playing | :paused => draw_concert(edit stage, state)
-    :chart => draw_chart(edit stage, state)
+    :chart => draw_chart(edit stage, state, standing)
   }
 
   stage
 }
 
-fn draw_opening(edit stage: Frame, state: App) {
+fn draw_opening(edit stage: Frame, state: App, standing: Standing) {
   paint.centered(edit stage, 0, "H O L D   T H A T   S N E E Z E", paint.strong)
   paint.centered(edit stage, 1, "▁▁▂▁▂▃▄▃▂▁▁▂▁▁█▄▂▁▁▂▁▂▃▂▁▁▃▅▇▇▃▂▁", paint.faint)
   for index, line in introduction.lines() { stage.put(6, 3 + index, line, paint.plain) }
@@ -114,9 +123,9 @@ fn draw_opening(edit stage: Frame, state: App) {
   }
 
   stage.put(6, 18, stakes, paint.plain)
-  if state.standing.warning() is some(warning) {
+  if standing.warning() is some(warning) {
     paint.centered(edit stage, 20, warning, paint.danger)
-  } else if state.standing.summary() is some(summary) {
+  } else if standing.summary() is some(summary) {
     paint.centered(edit stage, 20, summary, paint.strong)
   }
 
@@ -156,8 +165,8 @@ fn draw_score(edit stage: Frame, row: Int, tonight: Evening) {
   stage.put(paint.columns - 1 - key.size, row, key, paint.faint)
 }
 
-fn draw_chart(edit stage: Frame, state: App) {
-  chart.draw(edit stage, state.evening, state.standing)
+fn draw_chart(edit stage: Frame, state: App, standing: Standing) {
+  chart.draw(edit stage, state.evening, standing)
   keys = "That was concert {state.seed}.   R: replay   Enter: another concert   Q: go home"
   paint.centered(edit stage, 23, keys, paint.faint)
 }

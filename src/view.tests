@@ -1,3 +1,4 @@
+import system { FakeDisk }
 import extra/tui { Style }
 import ./hall { Neighbor }
 import ./model
@@ -13,8 +14,9 @@ test "the concert waits for Enter or Space" {
   expect mine.shows("II. Adagio") and mine.shows("calm") and mine.state.evening.now == 3
 }
 
-test "the opening screen says what each key does, and what's at stake" {
-  var mine = Seat.new(1)
+test "the opening screen says what each key does, and what's at stake"
+    with Fs, Disk, FileInfo, FileControl = FakeDisk.new() {
+  var mine = Seat.new(1, best_file: "best")
   expect mine.screen().lines[8..24].map(line => line.trim()).join("\n") == """
     P or ↑   Pinch your nose        much later, and bigger
     B or →   Breathe slowly         a little later, and bigger
