@@ -87,7 +87,7 @@ pub fn App.attempt(edit self, move: Move) {
 
   // The move is made once, and the screen is told the truth about it.
   claim if old @phase is :playing and old @evening.building is some(before) {
-    identical(@evening, after_move(old @evening, move))
+    identical(@evening, (old @evening).after_move(move))
       and @last_attempt == Attempt { tick: @evening.now, move, refusal: before.refusal(move) }
   } else {
     identical(self, old self)
@@ -118,7 +118,7 @@ pub fn App.advance(edit self) {
 
   // One tick passes during play, and none at any other time.
   claim if old @phase is :playing {
-    identical(@evening, after_tick(old @evening)) and @phase is :playing | :chart
+    identical(@evening, (old @evening).after_tick()) and @phase is :playing | :chart
   } else {
     identical(self, old self)
   }
@@ -170,7 +170,7 @@ pub fn App.skip(edit self) {
   claim never panics
 
   // It leaves everything just as sitting through those ticks would have.
-  claim identical(self, after_ticks(old self, @evening.now - old @evening.now))
+  claim identical(self, (old self).after_ticks(@evening.now - old @evening.now))
 
   // It works exactly when the screen says so, and only these three things cut it short.
   claim if (old self).can_skip() {
@@ -185,7 +185,7 @@ pub fn App.skip(edit self) {
 
   // It stops on a tickle's first tick.
   claim if old @evening.building is none and @evening.building is not none {
-    after_ticks(old self, @evening.now - old @evening.now - 1).evening.building is none
+    (old self).after_ticks(@evening.now - old @evening.now - 1).evening.building is none
       and @evening.landings == old @evening.landings
   }
 
@@ -214,7 +214,7 @@ pub fn App.skip(edit self) {
 
   for passed in 0..skip_ticks {
     invariant @evening.now == old @evening.now + passed
-    invariant identical(self, after_ticks(old self, passed))
+    invariant identical(self, (old self).after_ticks(passed))
 
     if not @can_skip() { return }
     was_calm = @evening.building is none
@@ -229,25 +229,13 @@ pub fn App.notice(self) -> Int? { @evening.building?.no_return_in() }
 // The next tick will come a whole tick's time from now.
 pub fn App.restart_beat(edit self) { @beat_restarts = @beat_restarts +% 1 }
 
-// These are for the claims above, which can't call a method that edits.
-fn after_move(take tonight: Evening, move: Move) -> Evening {
-  var after = tonight
-  _ = after.attempt(move)
-  after
-}
-
-fn after_tick(take tonight: Evening) -> Evening {
-  var after = tonight
+// A claim can't call a method that edits, so this is `advance` on a copy.
+fn App.after_tick(self) -> App {
+  var after = self
   after.advance()
   after
 }
 
-fn after_waiting(take state: App) -> App {
-  var after = state
-  after.advance()
-  after
-}
-
-spec fn after_ticks(state: App, ticks: Int) -> App {
-  if ticks <= 0 { state } else { after_waiting(after_ticks(state, ticks - 1)) }
+spec fn App.after_ticks(self, ticks: Int) -> App {
+  if ticks <= 0 { self } else { @after_ticks(ticks - 1).after_tick() }
 }

@@ -281,3 +281,16 @@ pub fn Evening.advance(edit self) {
 
   @now += 1
 }
+
+// A claim can't call a method that edits, so these are `attempt` and `advance` on a copy.
+pub fn Evening.after_move(self, move: Move) -> Evening {
+  var after = self
+  _ = after.attempt(move)
+  after
+}
+
+pub fn Evening.after_tick(self) -> Evening {
+  var after = self
+  after.advance()
+  after
+}
