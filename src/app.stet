@@ -17,7 +17,10 @@ pub type App {
   pub readonly evening: Evening,
   pub readonly phase: Phase = :opening,
   pub readonly last_attempt: Attempt? = none,
-  pub readonly beat_restarts: u32 = 0,
+
+  // The ticks follow a steady beat. A new number here starts it afresh, so that the next tick comes
+  // a whole `tick_time` later.
+  pub readonly beat: u32 = 0,
 }
   // The chart is up exactly when the evening is over, and no music plays on the opening screen.
   claim (@phase is :chart) == @evening.is_over()
@@ -69,7 +72,7 @@ fn App.start_concert(edit self, seed: u32) {
 pub fn App.pause(edit self) {
   claim never panics
   claim @phase == if old @phase is :playing { Phase.paused } else { old @phase }
-  claim @seed == old @seed and identical(@evening, old @evening)
+  claim @seed == old @seed and @beat == old @beat and identical(@evening, old @evening)
 
   if @phase is :playing { @phase = :paused }
 }
@@ -107,14 +110,22 @@ pub fn App.attempt(edit self, move: Move) {
   // Only a sneeze can bring the usher.
   claim @evening.complainer() == (old @evening).complainer()
 
+  // The beat starts afresh exactly when a glance leaves 2 ticks' notice.
+  claim (@beat != old @beat)
+    == (move is :glance
+      and (old self).can_move(move)
+      and @evening.building is some(after)
+      and after.no_return_in() == 2)
+
   if @phase is not :playing or @evening.building is none { return }
   refusal = @evening.attempt(move)
   @last_attempt = Attempt { tick: @evening.now, move, refusal }
+  if refusal is none { @restart_beat_if_notice_is_short() }
 }
 
 pub fn App.advance(edit self) {
   claim never panics
-  claim @seed == old @seed and @last_attempt == old @last_attempt
+  claim @seed == old @seed and @last_attempt == old @last_attempt and @beat == old @beat
 
   // One tick passes during play, and none at any other time.
   claim if old @phase is :playing {
@@ -169,8 +180,15 @@ pub fn App.can_skip(self) -> Bool {
 pub fn App.skip(edit self) {
   claim never panics
 
-  // It leaves everything just as sitting through those ticks would have.
-  claim identical(self, (old self).after_ticks(@evening.now - old @evening.now))
+  // It leaves everything but the beat just as sitting through those ticks would have.
+  claim identical(self, App {
+    ..(old self).after_ticks(@evening.now - old @evening.now),
+    beat: @beat,
+  })
+
+  // The beat starts afresh exactly when a skip leaves 2 ticks' notice.
+  claim (@beat != old @beat)
+    == ((old self).can_skip() and @evening.building is some(after) and after.no_return_in() == 2)
 
   // It works exactly when the screen says so, and only these three things cut it short.
   claim if (old self).can_skip() {
@@ -212,22 +230,43 @@ pub fn App.skip(edit self) {
       (old @evening).complainer()
     }
 
+  if not @can_skip() { return }
   for passed in 0..skip_ticks {
-    invariant @evening.now == old @evening.now + passed
+    invariant @can_skip() and @evening.now == old @evening.now + passed
     invariant identical(self, (old self).after_ticks(passed))
 
-    if not @can_skip() { return }
+    invariant if @evening.building is some(coming) and coming.is_unstoppable() {
+      old @evening.building is some(before) and before.is_unstoppable()
+    }
+
+    // The sneeze that was building is as it was forecast, or else has landed.
+    invariant if @evening.landings == old @evening.landings {
+      @evening.forecast() == (old @evening).forecast()
+        and @evening.threat() == (old @evening).threat()
+        and @evening.complainer() == (old @evening).complainer()
+    } else {
+      @evening.building is none
+        and old @evening.building is some(before)
+        and before.is_unstoppable()
+        and (old @evening).forecast() is some(expected)
+        and @evening.landings == old @evening.landings + [expected]
+        and @evening.complainer() == (old @evening).threat()
+    }
+
     was_calm = @evening.building is none
     @advance()
-    if was_calm and @evening.building is not none { return }
+    has_new_tickle = was_calm and @evening.building is not none
+    if has_new_tickle or not @can_skip() { break }
   }
+
+  @restart_beat_if_notice_is_short()
 }
 
-// How many ticks there are until the point of no return, if a sneeze is building.
-pub fn App.notice(self) -> Int? { @evening.building?.no_return_in() }
-
-// The next tick will come a whole tick's time from now.
-pub fn App.restart_beat(edit self) { @beat_restarts = @beat_restarts +% 1 }
+// A key comes partway through a tick. So if it has left only the least notice of the point of no
+// return, the beat starts afresh, or the first tick of that notice would be cut short.
+fn App.restart_beat_if_notice_is_short(edit self) {
+  if @evening.building?.no_return_in() == sneeze.least_notice { @beat = @beat +% 1 }
+}
 
 // A claim can't call a method that edits, so this is `advance` on a copy.
 fn App.after_tick(self) -> App {

@@ -27,11 +27,12 @@ fn before_chart(
 ) -> Seat {
   var mine = Seat.new(7, is_practice, file)
   mine.press("\r")
-  play_on(edit mine.state, good_sneezes, ticks_left)
+  play_on(edit mine, good_sneezes, ticks_left)
   mine
 }
 
-fn play_on(edit state: App, good_sneezes: Int, ticks_left: Int) {
+fn play_on(edit mine: Seat, good_sneezes: Int, ticks_left: Int) {
+  edit state = mine.state
   keys = player.keys_for(state.seed)
   while not is_over_in(state.evening, ticks_left) {
     if keys.get(state.evening.now) is some(move) and state.evening.landings.size < good_sneezes {
@@ -40,6 +41,8 @@ fn play_on(edit state: App, good_sneezes: Int, ticks_left: Int) {
 
     state.advance()
   }
+
+  _ = mine.look()  // A glance may have started a new beat, which the view has yet to see.
 }
 
 fn is_over_in(take tonight: Evening, ticks: Int) -> Bool {
@@ -202,7 +205,7 @@ fn check_sitting(first_concert: u32, rounds: [Round]) {
   var mine = Seat.new(first_concert, best_file: best_file), counted = List<Best>()
   for index, round in rounds {
     mine.press(if round.is_replay and index > 0 { "r" } else { "\r" })
-    play_on(edit mine.state, if round.plays_well { 99 } else { 0 }, 1)
+    play_on(edit mine, if round.plays_well { 99 } else { 0 }, 1)
     own = Best { score: mine.state.evening.score(), concert: mine.state.seed }
     counts = mine.state.evening.complainer() is none
     is_my_highest = counts and counted.all(earlier => beats(own, earlier))

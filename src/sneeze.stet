@@ -10,7 +10,8 @@ pub const size_limit = 96
 // The point of no return comes this long before the sneeze.
 pub const windup = 4
 
-// A glance always leaves at least this long to see the point of no return coming.
+// A glance or a skip always leaves at least this long to see the point of no return coming. One
+// that leaves just this long starts the beat afresh, so that these are whole ticks.
 pub const least_notice = 2
 
 // One pinch has to follow another by at least this long.

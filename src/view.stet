@@ -50,31 +50,12 @@ pub fn show(edit state: App, edit keeper: Keeper) {
 
   ui.with_size((columns, rows) => {
     fits = columns >= paint.columns and rows >= paint.rows
-    was_playing = state.phase is :playing
-    notice_before = state.notice()
-    if fits { handle_keys(edit state) }
-
-    // A key comes partway through a tick, and the least notice has to be whole ticks.
-    if state.notice() == sneeze.least_notice and state.notice() != notice_before {
-      state.restart_beat()
-    }
-
-    // A timer with a new name starts afresh.
-    if state.phase is :playing and ui.every("tick {state.beat_restarts}", app.tick_time) {
-      // The concert never goes on where the player can't see it.
-      if fits { state.advance() } else { state.pause() }
-    }
-
-    // Either a tick or a skip may have brought the chart.
-    if was_playing and state.phase is :chart { keeper.save_at_chart(state) }
-
+    if fits { handle_keys(edit state, edit keeper) }
+    handle_tick(edit state, edit keeper, fits)
     if fits {
       ui.canvas((edit frame) => {
-        frame.put_frame(
-          (columns - paint.columns) / 2,
-          (rows - paint.rows) / 2,
-          draw(state, keeper.standing),
-        )
+        stage = draw(state, keeper.standing)
+        frame.put_frame((columns - paint.columns) / 2, (rows - paint.rows) / 2, stage)
       })
     } else {
       ui.text("The hall needs a window of {paint.columns} by {paint.rows}. Enlarge it, or press Q.")
@@ -84,12 +65,17 @@ pub fn show(edit state: App, edit keeper: Keeper) {
   if ui.is_pressed(:char('q')) or ui.is_pressed(:char('Q')) { ui.quit() }
 }
 
-fn handle_keys(edit state: App) {
+fn handle_keys(edit state: App, edit keeper: Keeper) {
   for (key, move) in move_keys {
     if ui.is_pressed(key) { state.attempt(move) }
   }
 
-  if ui.is_pressed(:char('f')) or ui.is_pressed(:char('F')) { state.skip() }
+  // Without `can_skip`, F on the chart would save its score a second time.
+  if (ui.is_pressed(:char('f')) or ui.is_pressed(:char('F'))) and state.can_skip() {
+    state.skip()
+    if state.phase is :chart { keeper.save_at_chart(state) }
+  }
+
   if ui.is_pressed(:enter) { state.play() }
   if ui.is_pressed(:char('r')) or ui.is_pressed(:char('R')) { state.replay() }
   if ui.is_pressed(:char(' ')) {
@@ -98,6 +84,15 @@ fn handle_keys(edit state: App) {
       :opening | :paused => state.play()
       :chart => {}
     }
+  }
+}
+
+fn handle_tick(edit state: App, edit keeper: Keeper, fits: Bool) {
+  // A timer with a new name starts afresh, so each beat has its own.
+  if state.phase is :playing and ui.every("beat {state.beat}", app.tick_time) {
+    // The concert never goes on where the player can't see it.
+    if fits { state.advance() } else { state.pause() }
+    if state.phase is :chart { keeper.save_at_chart(state) }
   }
 }
 

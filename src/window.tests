@@ -86,7 +86,7 @@ fn Window.play(self, concert: u32, moves: [(Move, List<Int>)]) {
       keys.add("f")
     } else {
       // Keys are typed halfway through a tick, so that a small delay can't put them on another.
-      restarts_beat = not keys.is_empty() and game.notice() == 2
+      restarts_beat = not keys.is_empty() and game.evening.building?.no_return_in() == 2
       game.advance()
       @process.type_text(replace(edit keys, ""))
       scenarios.wait(if restarts_beat { 300ms } else { 200ms })
