@@ -1,16 +1,14 @@
 // Skipping never changes an evening.
-import system { FakeDisk }
+import ./best_file
 import ./evening { Landing }
 import ./patience { Patience }
 import ./seat { Seat }
 import ./sneeze { Sneeze }
 
-with Fs, Disk, FileInfo, FileControl = FakeDisk.new()
-
-const best_file: Path = "best"
+with Fs, Disk, FileInfo, FileControl = best_file.disk_with_home()
 
 test "a skip while the usher is on his way brings the chart, and saves nothing" {
-  var mine = seat.at_first_tickle(0, best_file: best_file)
+  var mine = seat.at_first_tickle(0, best_file: best_file.path)
   mine.wait_until(300)
   expect mine.shows("The Duchess has called the usher")
   mine.press("f")
@@ -21,10 +19,10 @@ test "a skip while the usher is on his way brings the chart, and saves nothing" 
 }
 
 test "practice with skips has the same chart as without, and saves nothing" {
-  var patient = seat.at_first_tickle(8, is_practice: true, best_file: best_file)
+  var patient = seat.at_first_tickle(8, is_practice: true, best_file: best_file.path)
   while patient.state.phase is :playing { patient.wait(1) }
 
-  var hasty = seat.at_first_tickle(8, is_practice: true, best_file: best_file)
+  var hasty = seat.at_first_tickle(8, is_practice: true, best_file: best_file.path)
   for _ in 0..11 {
     while hasty.state.evening.building is none { hasty.wait(1) }
     start = hasty.state.evening.now

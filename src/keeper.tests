@@ -1,29 +1,23 @@
 // Which evenings count toward the best score, and what the chart says about it.
 import file_details
 import io
-import system { FakeDisk }
 import tasks
+import ./best_file { record }
 import ./evening { Evening }
 import ./player
 import ./screen
 import ./seat { Seat }
 
-with Fs, Disk, FileInfo, FileControl = FakeDisk.new()
+with Fs, Disk, FileInfo, FileControl = best_file.disk_with_home()
 
-const best_file: Path = "best"
-
-fn save(score: Int, concert: u32) {
-  Fs.files["best"] = "\{\"score\":{score},\"concert\":{concert}}".into_bytes()
-}
-
-fn saved() -> Best? { best.look_up(best_file).best }
+fn saved() -> Best? { best.look_up(best_file.path).best }
 
 // Plays concert 7 almost to its end: well for this many sneezes, and then not at all.
 fn before_chart(
   is_practice: Bool = false,
   good_sneezes: Int = 99,
   ticks_left: Int = 1,
-  file: Path? = best_file,
+  file: Path? = best_file.path,
 ) -> Seat {
   var mine = Seat.new(7, is_practice, file)
   mine.press("\r")
@@ -60,7 +54,7 @@ fn full_marks() -> Size { player.play_well(7).score() }
 
 test "a new best is saved as the chart appears, and is announced for as long as that's up" {
   score = full_marks()
-  if each(false, true) { save(score - 1, 3) }
+  if each(false, true) { best_file.write(record(score - 1, 3)) }
   before = saved()
   var mine = before_chart()
   expect saved() == before
@@ -78,9 +72,9 @@ test "a new best is saved as the chart appears, and is announced for as long as 
 
 test "a tie or a higher score stands, even if another window saved it during the concert" {
   theirs = full_marks() + each(0, 100)
-  save(each(1, theirs), 3)
+  best_file.write(record(each(1, theirs), 3))
   var mine = before_chart()
-  save(theirs, 3)
+  best_file.write(record(theirs, 3))
   expect last_tick(edit mine) == "Score {full_marks()}   Best {theirs} (concert 3)"
   expect saved() == Best { score: theirs, concert: 3 }
 }
@@ -89,17 +83,18 @@ test "being shown out doesn't count, and nor does practice" {
   is_practice = each(false, true)
   var mine = before_chart(is_practice, good_sneezes: if is_practice { 99 } else { 2 })
   has_best = each(false, true)
-  if has_best { save(1, 3) }
+  if has_best { best_file.write(record(1, 3)) }
+  changes = Fs.changes_tried
   line = last_tick(edit mine)
   expect mine.state.evening.score() > 100 and mine.shows("shown out") != is_practice
   expect line.ends_with(if has_best { "   Best 1 (concert 3)" } else { "   No best score yet" })
-  expect not line.contains("new best") and Fs.changes_tried == 0
+  expect not line.contains("new best") and Fs.changes_tried == changes
 }
 
 test "an evening that doesn't count still reads the best afresh for its chart" {
   is_practice = each(false, true)
   var mine = before_chart(is_practice, good_sneezes: 0)
-  save(900, 3)
+  best_file.write(record(900, 3))
   expect last_tick(edit mine).ends_with("   Best 900 (concert 3)")
 }
 
@@ -110,15 +105,15 @@ test "leaving on the last tick saves nothing" {
 }
 
 test "with a file that isn't understood, every chart says that scores can't be saved" {
-  Fs.files["best"] = copy "banana".bytes
+  best_file.write("banana")
   var mine = before_chart(each(false, true), good_sneezes: each(0, 99))
   expect last_tick(edit mine).ends_with("core {mine.state.evening.score()}")
   expect mine.shows("Scores can't be saved: ~/.hold-that-sneeze isn't understood")
-  expect Fs.files.get("best") == some("banana".bytes)
+  expect best_file.holds("banana")
 }
 
 test "a score that can't be written is shown beside the old best" {
-  save(1, 4294967295)
+  best_file.write(record(1, 4294967295))
   Fs.free_bytes = 0
   var mine = before_chart()
   expect last_tick(edit mine) == "Score {full_marks()}   Best 1 (concert 4294967295)"
@@ -131,23 +126,23 @@ fn warnings(edit mine: Seat) -> List<Text> {
 }
 
 test "whatever keeps the best from being read, the opening screen and every chart say what" {
-  var file: Path? = best_file
+  var file: Path? = best_file.path
   unreadable = "~/.hold-that-sneeze can't be read"
   not_understood = "~/.hold-that-sneeze isn't understood"
   (_, reason) = each(
     ({ file = none }, "no home folder is set"),
-    (io.make_folders(best_file), unreadable),
-    (file_details.make_pipe(best_file, 0o644), unreadable),
+    (io.make_folders(best_file.path), unreadable),
+    (file_details.make_pipe(best_file.path, 0o644), unreadable),
     (
       {
-        save(900, 3)
-        file_details.chmod(best_file, 0o200)
+        best_file.write(record(900, 3))
+        file_details.chmod(best_file.path, 0o200)
       },
       unreadable,
     ),
-    (io.save(best_file, ""), not_understood),
-    (io.save(best_file, `{"score":900}`), not_understood),
-    (io.save(best_file, `{"score":900,"concert":3}`.pad_end(5000)), not_understood),
+    (best_file.write(""), not_understood),
+    (best_file.write(`{"score":900}`), not_understood),
+    (best_file.write(`{"score":900,"concert":3}`.pad_end(5000)), not_understood),
   )
   (is_practice, good_sneezes) = each((false, 99), (false, 0), (true, 99))
   changes = Fs.changes_tried
@@ -162,9 +157,12 @@ test "whatever keeps the best from being read, the opening screen and every char
 }
 
 test "whatever else stops a save, the chart says that the file can't be written" {
-  save(900, 3)
-  each(file_details.chmod(best_file, 0o444), file_details.chmod(".", 0o555), { Fs.free_bytes = 0 })
-  var arriving = Seat.new(7, best_file: best_file)
+  best_file.write(record(900, 3))
+  each(file_details.chmod(best_file.path, 0o444), file_details.chmod(best_file.home, 0o555), {
+    Fs.free_bytes = 0
+  })
+
+  var arriving = Seat.new(7, best_file: best_file.path)
   expect arriving.shows("Best 900 (concert 3)") and warnings(edit arriving).is_empty()
 
   var mine = before_chart()
@@ -173,7 +171,7 @@ test "whatever else stops a save, the chart says that the file can't be written"
 }
 
 test "the file is busy if another window holds it for over two seconds" {
-  save(900, 3)
+  best_file.write(record(900, 3))
   is_too_long = each(false, true)
   var mine = before_chart()
   _ = tasks.all(
@@ -181,7 +179,7 @@ test "the file is busy if another window holds it for over two seconds" {
       _ = tasks.sleep(1s)
       mine.wait(1)
     },
-    () => io.update(best_file, _ => {
+    () => io.update(best_file.path, _ => {
       _ = tasks.sleep(if is_too_long { 3500ms } else { 2500ms })
       copy `{"score":950,"concert":3}`.bytes
     }),
@@ -202,7 +200,7 @@ fn beats(entry: Best, other: Best?) -> Bool { entry.score > (other?.score else -
 
 // Checks each chart against a list of every score that has counted so far.
 fn check_sitting(first_concert: u32, rounds: [Round]) {
-  var mine = Seat.new(first_concert, best_file: best_file), counted = List<Best>()
+  var mine = Seat.new(first_concert, best_file: best_file.path), counted = List<Best>()
   for index, round in rounds {
     mine.press(if round.is_replay and index > 0 { "r" } else { "\r" })
     play_on(edit mine, if round.plays_well { 99 } else { 0 }, 1)
@@ -212,7 +210,7 @@ fn check_sitting(first_concert: u32, rounds: [Round]) {
     if counts { counted.push(own) }
     if round.rival_lead is some(lead) {
       theirs = Best { score: max(own.score + lead, 0), concert: 3 }
-      if beats(theirs, saved()) { save(theirs.score, 3) }
+      if beats(theirs, saved()) { best_file.write(record(theirs.score, 3)) }
     }
 
     var expected = saved()
@@ -222,7 +220,7 @@ fn check_sitting(first_concert: u32, rounds: [Round]) {
       if round.fault is none and beats(entry, expected) { expected = entry }
     }
 
-    if round.fault is some(:unreadable) { Fs.denied = ["best"] }
+    if round.fault is some(:unreadable) { Fs.denied = [best_file.path.display()] }
     if round.fault is some(:full) { Fs.free_bytes = 0 }
     mine.wait(1)
     (Fs.denied, Fs.free_bytes) = ([], 1_000_000)
@@ -256,7 +254,7 @@ test "a skip to the chart saves a new best, which F there leaves announced" {
     expect mine.shows("Score {score}   A new best!   Best {score} (concert 7)")
   }
 
-  var next = Seat.new(1, best_file: best_file)
+  var next = Seat.new(1, best_file: best_file.path)
   expect next.shows("take your seat") and next.shows("Best {score} (concert 7)")
 }
 

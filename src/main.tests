@@ -2,6 +2,7 @@
 import sockets { FakeSignals }
 import system { FakeDisk, FakeEnv, FakeLog, FakeStdin, FakeStdout }
 import unix { FakeTerminal }
+import ./best_file { record }
 import ./player
 
 with Env = FakeEnv.new(),
@@ -35,8 +36,8 @@ test "a whole concert saves its score in the home folder, unless it's practice" 
   run_as_written()
   is_practice = each(false, true)
   Env.arguments = if is_practice { ["--concert", "7", "--practice"] } else { ["--concert", "7"] }
-  Env.vars["HOME"] = "/home/ada"
-  io.make_folders("/home/ada")
+  Env.vars["HOME"] = best_file.home.display()
+  io.make_folders(best_file.home)
   Stdin.after(1s, "\r")
   for tick, move in player.keys_for(7) { Stdin.after(1100ms + 200ms * tick, move.name[..1]) }
   Stdin.after(3m, "q")
@@ -44,35 +45,31 @@ test "a whole concert saves its score in the home folder, unless it's practice" 
   if is_practice {
     expect Fs.files.is_empty()
   } else {
-    expect Fs.files.keys() == ["/home/ada/.hold-that-sneeze"]
-    expect io.read_text("/home/ada/.hold-that-sneeze")
-      == "\{\"score\":{player.play_well(7).score()},\"concert\":7}"
+    expect Fs.files.keys() == [best_file.path.display()]
+    expect best_file.holds(record(player.play_well(7).score(), 7))
   }
 }
 
 test "the opening screen has the best score, if the file is understood" {
   run_as_written()
   is_understood = each(false, true)
-  contents = if is_understood { `{"score":900,"concert":12}` } else { "banana" }
-  Env.vars["HOME"] = "/home/ada"
-  Fs.files["/home/ada/.hold-that-sneeze"] = copy contents.bytes
+  Env.vars["HOME"] = best_file.home.display()
+  best_file.write(if is_understood { record(900, 12) } else { "banana" })
+  changes = Fs.changes_tried
   Stdin.after(1s, "q")
   expect main() == 0 and Stdout.out.contains("take your seat")
   expect Stdout.out.contains("Best 900 (concert 12)") == is_understood
-  expect not Stdout.out.contains("No best") and Fs.changes_tried == 0
+  expect not Stdout.out.contains("No best") and Fs.changes_tried == changes
 }
 
 test "the opening screen warns of what reading the file shows, and leaving it does nothing" {
   run_as_written()
-  Env.vars["HOME"] = "/home/ada"
-  io.make_folders("/home/ada")
+  Env.vars["HOME"] = best_file.home.display()
+  io.make_folders(best_file.home)
   (_, line) = each(
     ({ _ = Env.vars.swap_remove("HOME") }, "Scores can't be saved: no home folder is set"),
     ({ Env.vars["HOME"] = "" }, "Scores can't be saved: no home folder is set"),
-    (
-      io.make_folders("/home/ada/.hold-that-sneeze"),
-      "Scores can't be saved: ~/.hold-that-sneeze can't be read",
-    ),
+    (io.make_folders(best_file.path), "Scores can't be saved: ~/.hold-that-sneeze can't be read"),
     ({}, "No best score yet"),
   )
   Env.arguments = each([], ["--practice"])

@@ -1,5 +1,6 @@
 import system { FakeDisk }
 import extra/tui { Style }
+import ./best_file
 import ./hall { Neighbor }
 import ./model
 import ./screen { Screen }
@@ -16,7 +17,7 @@ test "the concert waits for Enter or Space" {
 
 test "the opening screen says what each key does, and what's at stake"
     with Fs, Disk, FileInfo, FileControl = FakeDisk.new() {
-  var mine = Seat.new(1, best_file: "best")
+  var mine = Seat.new(1, best_file: best_file.path)
   expect mine.screen().lines[8..24].map(line => line.trim()).join("\n") == """
     P or ↑   Pinch your nose        much later, and bigger
     B or →   Breathe slowly         a little later, and bigger

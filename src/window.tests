@@ -7,10 +7,9 @@ import unix { SignalKind }
 import extra/tui
 import server/scenarios { HostProcess }
 import ./app { App }
+import ./best_file { record }
 import ./main
 import ./sneeze { Move }
-
-const best_file: Path = "/home/ada/.hold-that-sneeze"
 
 // The moves of the good evening, and their ticks. In concert 7, it scores 1007.
 const good_moves: List<(Move, List<Int>)> = [
@@ -21,25 +20,23 @@ const good_moves: List<(Move, List<Int>)> = [
 
 // Runs a scene in which the best score's file starts with these contents.
 fn at_home(contents: Str, scene: fn()) {
-  scenarios.run(main.main, autostart: false, settings: ["HOME=/home/ada"], () => {
-    scenarios.write_file(best_file.display(), contents)
+  scenarios.run(main.main, autostart: false, settings: ["HOME={best_file.home.display()}"], () => {
+    on_machine(() => best_file.write(contents))
     scene()
   })
 }
 
-fn record(score: Int, concert: Int) -> Text { "\{\"score\":{score},\"concert\":{concert}}" }
+// Runs `action` where the program runs, so that it has the same disk.
+fn on_machine<R>(action: fn() -> R) -> R { scenarios.main_host().run_function(action) }
 
-fn holds(contents: Str) -> Bool { scenarios.read_file(best_file.display()) == some(contents) }
+fn holds(contents: Str) -> Bool { on_machine(() => best_file.holds(contents)) }
 
-fn set_mode(mode: Int) {
-  scenarios.main_host()
-    .run_function(() => file_details.chmod(best_file, mode) catch e { panic("{e}") })
-}
+fn set_mode(mode: Int) { on_machine(() => file_details.chmod(best_file.path, mode)) }
 
 // Plays another window, which holds the file for five minutes before it saves these contents.
 fn stall_in_saving(contents: Str) {
-  scenarios.main_host().run_function(() => {
-    io.update(best_file, _ => {
+  on_machine(() => {
+    io.update(best_file.path, _ => {
       _ = tasks.sleep(5m)
       copy contents.bytes
     }) catch e {
@@ -153,18 +150,17 @@ test "with a file that isn't understood, both screens say so" with scenarios {
 
 test "a best that's kept behind a link is saved there, and the link stays" with scenarios {
   at_home(record(900, 1), () => {
-    target: Path = "/home/ada/scores"
-    host = scenarios.main_host()
-    host.run_function(() => {
-      io.rename(best_file, target)
-      file_details.make_symlink(target, best_file)
+    target: Path = "{best_file.home}/scores"
+    on_machine(() => {
+      io.rename(best_file.path, target)
+      file_details.make_symlink(target, best_file.path)
     })
 
     mine = open()
     expect mine.shows("Best 900 (concert 1)")
     mine.play_good_evening()
     expect mine.shows("Score 1007   A new best!   Best 1007 (concert 7)")
-    expect host.run_function(() => file_details.link_target(best_file)) == target.display().bytes
+    expect on_machine(() => file_details.link_target(best_file.path)) == target.display().bytes
     expect scenarios.read_file(target.display()) == `{"score":1007,"concert":7}`
   })
 }
@@ -212,7 +208,7 @@ test "the line about a lost score has the latest reason" with scenarios {
     mine.play_good_evening()
     expect mine.shows("can't be written")
     set_mode(0o644)
-    scenarios.write_file(best_file.display(), "")
+    on_machine(() => best_file.write(""))
     mine.leave(:q)
     expect mine.ending() == (0, [lost("isn't understood")]) and holds("")
   })
@@ -236,7 +232,7 @@ test "however I leave any screen, my score is saved, or I'm told that it's lost"
     mine.process.type_text(each("", "r", "\r "))
     scenarios.wait(1100ms)
     is_mended = each(true, false)
-    if is_mended { scenarios.remove_file(best_file.display()) }
+    if is_mended { scenarios.remove_file(best_file.path.display()) }
     way = each(Way.all)
     mine.leave(way)
     if is_mended {
@@ -273,7 +269,7 @@ test "with no score waiting, or one that's been matched, I leave in silence" wit
     _ = tasks.all(
       () => {
         mine.play_good_evening()
-        scenarios.write_file(best_file.display(), theirs)
+        on_machine(() => best_file.write(theirs))
         mine.leave(:q)
 
         // The file is still held, so a try at saving would take two seconds.
