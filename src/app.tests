@@ -1,6 +1,7 @@
 // Skipping never changes an evening.
 import ./best_file
 import ./evening { Landing }
+import ./keyboard { Press }
 import ./patience { Patience }
 import ./seat { Seat }
 import ./sneeze { Sneeze }
@@ -48,7 +49,7 @@ fn check_skips(seed: u32, is_practice: Bool, habit: Str) {
       if key == 'f' {
         hasty.press("f")
         wait_out_skip(edit patient)
-      } else if Move.all.first_where(move => move.name.starts_with("{key}")) is some(move) {
+      } else if Move.all.first_where(move => keyboard.key_for(move) == "{key}") is some(move) {
         hasty.state.attempt(move)
         patient.attempt(move)
       } else {
@@ -84,8 +85,6 @@ fn wait_out_skip(edit state: App) {
   }
 }
 
-type Step = tick | skip | pinch | breathe | glance
-
 test "however much is skipped, the same moves make the same evening" {
   habit = each("f.", "ffff.", "pf.", "fbf.", "ggggggggf.", "f..p...f.g")
   check_skips(each(u32(0), 7), each(false, true), habit)
@@ -94,13 +93,7 @@ test "however much is skipped, the same moves make the same evening" {
 test "however much is skipped, the same moves make the same evening, for any player" (
   seed: u32,
   is_practice: Bool,
-  steps: List<Step>,
+  steps: List<Press?>,
 ) {
-  keys = steps.first_items(12).map(step => match step {
-    :tick => "."
-    :skip => "f"
-    else => step.name[..1]
-  })
-
-  check_skips(seed, is_practice, keys.join("") + "f.")
+  check_skips(seed, is_practice, keyboard.habit_of(steps).trim_suffix(".") + "f.")
 }

@@ -1,8 +1,8 @@
 import ./app { App }
+import ./keyboard { Press }
 import ./model
 import ./screen { Cell, Screen }
 import ./seat { Seat }
-import ./sneeze { Move }
 
 test "just those who heard a sneeze turn around, and they turn back after two seconds" {
   var mine = seat.at_first_tickle(each(u32(1), 2, 3, 4, 5, 6, 7, 8))
@@ -149,9 +149,9 @@ fn check_reaction(outcome: model.Outcome, seen: Screen) {
 }
 
 test "every face and figure is right all evening" {
-  seat.watch(7, each(seat.habits), 1000, check_audience)
+  seat.watch(7, each(keyboard.habits), 1000, check_audience)
 }
 
-test "every face and figure is right for any player" (seed: u32, steps: List<Move?>) {
-  seat.watch(seed, seat.habit_of(steps), 60, check_audience)
+test "every face and figure is right for any player" (seed: u32, steps: List<Press?>) {
+  seat.watch(seed, keyboard.habit_of(steps), 60, check_audience)
 }

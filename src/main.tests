@@ -3,6 +3,7 @@ import sockets { FakeSignals }
 import system { FakeDisk, FakeEnv, FakeLog, FakeStdin, FakeStdout }
 import unix { FakeTerminal }
 import ./best_file { record }
+import ./keyboard
 import ./player
 
 with Env = FakeEnv.new(),
@@ -39,7 +40,10 @@ test "a whole concert saves its score in the home folder, unless it's practice" 
   Env.vars["HOME"] = best_file.home.display()
   io.make_folders(best_file.home)
   Stdin.after(1s, "\r")
-  for tick, move in player.keys_for(7) { Stdin.after(1100ms + 200ms * tick, move.name[..1]) }
+  for tick, move in player.keys_for(7) {
+    Stdin.after(1100ms + 200ms * tick, keyboard.key_for(move))
+  }
+
   Stdin.after(3m, "q")
   expect main() == 0
   if is_practice {

@@ -1,3 +1,4 @@
+import ./keyboard { Press }
 import ./model { Outcome }
 import ./screen { Screen }
 import ./seat
@@ -72,21 +73,21 @@ fn check_skip_key(seen: Screen, state: App) {
 }
 
 test "the forecast, the gauge and the keys are right all evening" {
-  seat.watch(7, each(seat.habits), 1000, check_nose)
+  seat.watch(7, each(keyboard.habits), 1000, check_nose)
 }
 
 test "the forecast, the gauge and the keys are right for any player" (
   seed: u32,
-  steps: List<Move?>,
+  steps: List<Press?>,
 ) {
-  seat.watch(seed, seat.habit_of(steps), 60, check_nose)
+  seat.watch(seed, keyboard.habit_of(steps), 60, check_nose)
 }
 
 test "the keys are right for any player who pauses and resumes on every tick of a tickle" (
   seed: u32,
-  steps: List<Move?>,
+  steps: List<Press?>,
 ) {
-  seat.watch(seed, seat.habit_of(steps).replace(".", "  .") + "f", 40, check_nose)
+  seat.watch(seed, keyboard.habit_of(steps).replace(".", "  .") + "f", 40, check_nose)
 }
 
 fn lit_keys(seen: Screen) -> Text {

@@ -4,7 +4,6 @@ import extra/tui { Frame }
 import ./app { App }
 import ./keeper { Keeper }
 import ./screen { Screen }
-import ./sneeze { Move }
 import ./view
 
 pub data Seat { state: App, keeper: Keeper, session: ui.Session }
@@ -51,22 +50,21 @@ pub fn Seat.wait_until(edit self, tick: Int) { @wait(tick - @state.evening.now) 
 
 pub fn Seat.screen(edit self) -> Screen { Screen.new(@look()) }
 
-// Ways to play, as keys to type over and over. A dot waits for a tick.
-pub const habits: [Str; 6] = [".", "gggggggg.", "p.", "b.", "pbg.......", "b...g..p........"]
-
-// Plays for this many ticks or until the chart, and checks the screen after every key and tick.
-// It plays twice, since only practice is sure to last until the applause.
+// Plays by a habit, until it has waited for this many ticks or the chart comes, and checks the
+// screen after every key and tick. It plays twice, since only practice is sure to last until the
+// applause.
 pub fn watch(seed: u32, habit: Str, ticks: Int, check: fn(App, Screen)) {
   for is_practice in [false, true] { watch_from(Seat.new(seed, is_practice), habit, ticks, check) }
 }
 
 fn watch_from(take start: Seat, habit: Str, ticks: Int, check: fn(App, Screen)) {
-  var seat = start
+  var seat = start, waited = 0
   seat.press("\r")
   loop {
     for key in habit.chars {
       if key == '.' {
         seat.session.advance(200ms)
+        waited += 1
       } else if seat.state.evening.building is not none {
         seat.session.send_keys("{key}")
       } else {
@@ -74,13 +72,8 @@ fn watch_from(take start: Seat, habit: Str, ticks: Int, check: fn(App, Screen)) 
       }
 
       seen = seat.screen()
-      if seat.state.phase is :chart or seat.state.evening.now > ticks { return }
+      if seat.state.phase is :chart or waited > ticks { return }
       check(seat.state, seen)
     }
   }
-}
-
-pub fn habit_of(steps: [Move?]) -> Text {
-  keys = steps.first_items(12).map(step => if step is some(move) { move.name[..1] } else { "." })
-  keys.join("") + "."
 }

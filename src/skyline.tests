@@ -1,4 +1,5 @@
 import ./app { App }
+import ./keyboard { Press }
 import ./model { Outcome }
 import ./screen { Cell, Screen }
 import ./seat
@@ -157,11 +158,11 @@ fn check_names(tonight: Evening, coming: Outcome?, seen: Screen) {
 }
 
 test "every cell of the skyline is right all evening" {
-  seat.watch(7, each(seat.habits), 1000, check_skyline)
+  seat.watch(7, each(keyboard.habits), 1000, check_skyline)
 }
 
-test "every cell of the skyline is right for any player" (seed: u32, steps: List<Move?>) {
-  seat.watch(seed, seat.habit_of(steps), 60, check_skyline)
+test "every cell of the skyline is right for any player" (seed: u32, steps: List<Press?>) {
+  seat.watch(seed, keyboard.habit_of(steps), 60, check_skyline)
 }
 
 // This goes by the screen alone, as a player does. The ┊ won't do, since a tall peak can cover it.
@@ -215,14 +216,14 @@ fn check_dashed_line(state: App, seen: Screen) {
 }
 
 test "music breaks the dashed line just where it would hide the sneeze, all evening" {
-  seat.watch(7, each(seat.habits), 1000, check_dashed_line)
+  seat.watch(7, each(keyboard.habits), 1000, check_dashed_line)
 }
 
 test "music breaks the dashed line just where it would hide the sneeze, for any player" (
   seed: u32,
-  steps: List<Move?>,
+  steps: List<Press?>,
 ) {
-  seat.watch(seed, seat.habit_of(steps), 60, check_dashed_line)
+  seat.watch(seed, keyboard.habit_of(steps), 60, check_dashed_line)
 }
 
 test "the ▲ stays in view as a sneeze winds up" {

@@ -1,8 +1,8 @@
 import ./app { App }
+import ./keyboard { Press }
 import ./model
 import ./screen { Screen }
 import ./seat { Seat }
-import ./sneeze { Move }
 
 const subjects = [
   "The Critic",
@@ -34,14 +34,14 @@ fn check_usher(state: App, seen: Screen) {
 }
 
 test "the warning and the complaint show just when they should, all evening" {
-  seat.watch(each(u32(7), 11), each(seat.habits), 1000, check_usher)
+  seat.watch(each(u32(7), 11), each(keyboard.habits), 1000, check_usher)
 }
 
 test "the warning and the complaint show just when they should, for any player" (
   seed: u32,
-  steps: List<Move?>,
+  steps: List<Press?>,
 ) {
-  seat.watch(seed, seat.habit_of(steps), 100, check_usher)
+  seat.watch(seed, keyboard.habit_of(steps), 100, check_usher)
 }
 
 test "concert 0 warns of the duchess from the ninth tickle on, and then she has her say" {

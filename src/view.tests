@@ -2,6 +2,7 @@ import system { FakeDisk }
 import extra/tui { Style }
 import ./best_file
 import ./hall { Neighbor }
+import ./keyboard { Press }
 import ./model
 import ./screen { Screen }
 import ./seat { Seat }
@@ -163,7 +164,7 @@ fn check_header(state: App, seen: Screen) {
 }
 
 test "the movement, the time and the tally are right all evening" {
-  seat.watch(7, each(seat.habits), 1000, check_header)
+  seat.watch(7, each(keyboard.habits), 1000, check_header)
 }
 
 fn check_score(state: App, seen: Screen) {
@@ -177,7 +178,7 @@ fn check_score(state: App, seen: Screen) {
 }
 
 test "the score, and what the sneeze would earn, are right all evening" {
-  seat.watch(7, each(seat.habits), 1000, check_score)
+  seat.watch(7, each(keyboard.habits), 1000, check_score)
 }
 
 test "a move is commented on for four ticks" {
@@ -359,13 +360,6 @@ test "any other skip or glance leaves the beat alone" {
   expect mine.state.evening.now == now and mine.state.evening.forecast()?.tick == lands
   mine.wait_for(1ms)
   expect mine.state.evening.now == now + 1
-}
-
-table Press | key: Str {
-  skip      | "f"
-  glance    | "g"
-  pinch     | "p"
-  breathe   | "b"
 }
 
 type Milliseconds = Int where 0 <= it <= 1000

@@ -8,6 +8,7 @@ import extra/tui
 import server/scenarios { HostProcess }
 import ./app { App }
 import ./best_file { record }
+import ./keyboard
 import ./main
 import ./sneeze { Move }
 
@@ -72,7 +73,7 @@ fn Window.play(self, concert: u32, moves: [(Move, List<Int>)]) {
     for (move, ticks) in moves {
       if not ticks.has(now) { continue }
       game.attempt(move)
-      keys.add(move.name[..1])
+      keys.add(keyboard.key_for(move))
     }
 
     var skipped = game
