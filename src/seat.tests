@@ -41,9 +41,15 @@ pub fn Seat.wait(edit self, ticks: Int) {
   for _ in 0..ticks { @wait_for(200ms) }
 }
 
+// Lets time pass, with each tick at its own moment. For a stall, advance the session yourself.
 pub fn Seat.wait_for(edit self, time: Duration) {
-  @session.advance(time)
-  _ = @look()
+  var left = time
+  while left > 0s {
+    step = min(left, @session.next_timeout() else left)
+    @session.advance(step)
+    _ = @look()
+    left -= step
+  }
 }
 
 pub fn Seat.wait_until(edit self, tick: Int) { @wait(tick - @state.evening.now) }

@@ -368,16 +368,6 @@ fn Seat.next_tick_in(self) -> Duration {
   @session.next_timeout() else panic("the music has stopped")
 }
 
-// Lets time pass, with each tick at its own moment.
-fn Seat.listen_for(edit self, time: Duration) {
-  var left = time
-  while left > 0s {
-    step = min(left, @next_tick_in())
-    @wait_for(step)
-    left -= step
-  }
-}
-
 // Presses a key. If that hurries a point of no return that's still to come, returns the ticks that
 // are left.
 fn Seat.hurry(edit self, key: Str) -> Int? {
@@ -389,8 +379,8 @@ fn Seat.hurry(edit self, key: Str) -> Int? {
 
 fn check_notice(take start: Seat) {
   var mine = start
-  mine.listen_for(399ms)
-  expect mine.shows("Point of no return in")
+  mine.wait_for(399ms)
+  expect mine.shows("Point of no return in") and mine.next_tick_in() <= 200ms
 }
 
 test "any key that hurries the point of no return leaves 0.4 s, and no other moves the beat" (
@@ -399,7 +389,7 @@ test "any key that hurries the point of no return leaves 0.4 s, and no other mov
 ) {
   var mine = seat.at_first_tickle(seed, is_practice: true)
   for (delay, press) in presses {
-    mine.listen_for(Duration.from_ms(delay))
+    mine.wait_for(Duration.from_ms(delay))
     on_the_beat = mine.next_tick_in()
     ticks_left = mine.hurry(press.key)
     if ticks_left is not none { check_notice(mine) }
