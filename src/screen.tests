@@ -43,14 +43,9 @@ pub fn Screen.column_of(self, glyph: Char) -> Size? {
   @cells.filter_map(row => row.find_where(cell => cell.glyph == glyph)).first()
 }
 
-// Reads the height of a bar that stands on the row above `floor`, up to its first gap.
-pub fn Screen.bar_height(self, column: Int, floor: Int) -> Int {
-  var height = 0
-  for row in reverse 0..floor {
-    level = blocks.find(@cells[row][column].glyph) else break
-    height += level + 1
-    if level < 7 { break }
-  }
-
-  height
+// Reads the height of a bar that stands on the row above `floor`, or none if it has a gap.
+pub fn Screen.bar_height(self, column: Int, floor: Int) -> Int? {
+  levels = @cells[..floor].map(row => blocks.find(row[column].glyph).map(at => at + 1) else 0)
+  has_gap = any row in 1..floor { levels[row - 1] > 0 and levels[row] < 8 }
+  if has_gap { none } else { levels.sum() }
 }

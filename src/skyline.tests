@@ -5,16 +5,12 @@ import ./screen { Cell, Screen }
 import ./seat
 import ./sneeze { Move }
 
-// The timeline is row 13 of these.
-fn picture(tonight: Evening) -> List<List<Char>> {
-  var stage = Frame.new((80, 14))
-  draw(edit stage, 0, tonight)
-  stage.text().lines().map(line => line.pad_end(80).char_list())
-}
-
-// Reads a bar's height back from the screen.
-fn height_at(cells: [List<Char>], column: Int) -> Int {
-  cells[1..13].sum(row => " ▁▂▃▄▅▆▇█".char_list().find(row[column]) else 0)
+// The skyline alone, in its usual place. The names are on row 1, the bars on rows 2 to 13 and the
+// timeline on row 14. The present is column 9.
+fn screen_of(tonight: Evening) -> Screen {
+  var stage = Frame.new((80, 15))
+  draw(edit stage, 1, tonight)
+  Screen.new(stage)
 }
 
 test "each column is as tall as its music, or stops under the dashed line if that's too soft" (
@@ -27,12 +23,12 @@ test "each column is as tall as its music, or stops under the dashed line if tha
     tonight.advance()
     if tick % 30 != 29 { continue }
 
-    cells = picture(tonight)
+    seen = screen_of(tonight)
     for column in 0..80 {
       music = tonight.music.note_at(tonight.now + column - 9).loudness
       needed = if column > 9 { model.coming(tonight)?.at_next_seat else 0 } else { 0 }
       is_behind_line = music < needed and music.ceil_div(8) == needed.ceil_div(8)
-      expect height_at(cells, column) == if is_behind_line { music / 8 * 8 } else { music }
+      expect seen.bar_height(column, 14) == if is_behind_line { music / 8 * 8 } else { music }
     }
   }
 }
@@ -45,7 +41,7 @@ test "the point of no return and the sneeze are always in view" (seed: Int, move
     if index % 2 == 0 { tonight.advance() }
     landing = tonight.forecast() else continue
 
-    timeline = picture(tonight)[13]
+    timeline = screen_of(tonight).cells[14].map(cell => cell.glyph)
     column = 9 + landing.tick - tonight.now
     expect timeline[column - 4] == if column - 4 == 9 { '▲' } else { '┃' }
     hidden_mark = if landing.note.source is :cymbals { '★' } else { '✓' }
@@ -58,20 +54,18 @@ test "a sneeze that's put off as far as it will go is still in view" {
   for _ in 0..10 { tonight.advance() }
   _ = tonight.attempt(:pinch)
   while tonight.attempt(:breathe) is none {}
-  expect picture(tonight).any(row => row.has('▼')) and picture(tonight)[13].has('┃')
+  seen = screen_of(tonight)
+  expect seen.column_of('▼') is not none and seen.lines[14].contains("┃")
 }
 
 test "a sneeze that's under a peak doesn't cover its name" {
   var tonight = Evening.new(7)
   for _ in 0..10 { tonight.advance() }
   for move in Move.all { _ = tonight.attempt(move) }
-  var stage = Frame.new((80, 14))
-  draw(edit stage, 0, tonight)
-  expect stage.text().lines()[0].words().first() == "cymbals" and picture(tonight)[0].has('▼')
+  names = screen_of(tonight).lines[1]
+  expect names.words().first() == "cymbals" and names.contains("▼")
 }
 
-// On the whole screen, the names are on row 1, the bars on rows 2 to 13 and the timeline on row 14.
-// The present is column 9.
 fn check_skyline(state: App, seen: Screen) {
   tonight = state.evening
   coming = model.coming(tonight)
