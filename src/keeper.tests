@@ -1,4 +1,4 @@
-// Which evenings count toward the best score, and what the chart says about it.
+// Which evenings count toward the best score, when it's saved, and what the screens say about it.
 import file_details
 import io
 import tasks
@@ -68,6 +68,26 @@ test "a new best is saved as the chart appears, and is announced for as long as 
   while mine.state.phase is :playing { mine.wait(1) }
   expect mine.screen().lines[18].ends_with("   Best {score} (concert 7)")
     and not mine.shows("new best")
+}
+
+test "a skip to the chart saves a new best, which F there leaves announced" {
+  score = full_marks()
+  var mine = before_chart(ticks_left: 3)
+  end = mine.state.evening.now + 3
+  for _ in 0..2 {
+    mine.press(each("f", "ff"))
+    expect mine.state.evening.now == end
+    expect mine.shows("Score {score}   A new best!   Best {score} (concert 7)")
+  }
+
+  var next = Seat.new(1, best_file: best_file.path)
+  expect next.shows("take your seat") and next.shows("Best {score} (concert 7)")
+}
+
+test "a skip to the chart is saved even if the next key leaves it at once" {
+  var mine = before_chart(ticks_left: 3)
+  mine.press(each("fr", "f\r", "fq"))
+  expect saved() == Best { score: full_marks(), concert: 7 }
 }
 
 test "a tie or a higher score stands, even if another window saved it during the concert" {
@@ -242,24 +262,4 @@ test "any chart that can save leaves the highest score of the sitting, and the e
   rounds: [Round; 4],
 ) {
   check_sitting(concert, rounds)
-}
-
-test "a skip to the chart saves a new best, which F there leaves announced" {
-  score = full_marks()
-  var mine = before_chart(ticks_left: 3)
-  end = mine.state.evening.now + 3
-  for _ in 0..2 {
-    mine.press(each("f", "ff"))
-    expect mine.state.evening.now == end
-    expect mine.shows("Score {score}   A new best!   Best {score} (concert 7)")
-  }
-
-  var next = Seat.new(1, best_file: best_file.path)
-  expect next.shows("take your seat") and next.shows("Best {score} (concert 7)")
-}
-
-test "a skip to the chart is saved even if the next key leaves it at once" {
-  var mine = before_chart(ticks_left: 3)
-  mine.press(each("fr", "f\r", "fq"))
-  expect saved() == Best { score: full_marks(), concert: 7 }
 }

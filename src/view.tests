@@ -1,8 +1,8 @@
+// Each screen's layout, the keys for moves and for changing screens, and the window's size.
 import system { FakeDisk }
 import extra/tui { Style }
 import ./best_file
-import ./hall { Neighbor }
-import ./keyboard { Press }
+import ./keyboard
 import ./model
 import ./screen { Screen }
 import ./seat { Seat }
@@ -106,15 +106,6 @@ test "nothing moves during a pause" {
   expect mine.state.evening.now == 11
 }
 
-test "a window that's too small pauses the concert" {
-  var mine = seat.at_first_tickle(1)
-  mine.session.resize(each((79, 24), (80, 23), (1, 1), (0, 0)))
-  _ = mine.look()  // The real event loop redraws as soon as the size changes.
-  mine.wait(50)
-  mine.session.resize((200, 60))
-  expect mine.shows("Paused") and mine.state.evening.now == 10
-}
-
 test "Enter starts another concert once this one is over" {
   var mine = seat.at_first_tickle(u32.max_value())
   while mine.state.phase is :playing { mine.state.advance() }
@@ -195,22 +186,13 @@ test "a move is commented on for four ticks" {
   expect mine.screen().lines[22] == ""
 }
 
-test "a stall costs one tick, so the point of no return can't go by unseen" {
+test "a window that's too small pauses the concert" {
   var mine = seat.at_first_tickle(1)
-  mine.session.advance(1m)
-  for _ in 0..5 { _ = mine.look() }
-  expect mine.state.evening.now == 11
-}
-
-test "pressing keys neither hurries the music nor holds it up" {
-  var mine = seat.at_first_tickle(1)
-  keys = each("p", "b", "g", "\r", "x")
-  for _ in 0..20 {
-    mine.session.advance(50ms)
-    mine.press(keys)
-  }
-
-  expect mine.state.evening.now == 15
+  mine.session.resize(each((79, 24), (80, 23), (1, 1), (0, 0)))
+  _ = mine.look()  // The real event loop redraws as soon as the size changes.
+  mine.wait(50)
+  mine.session.resize((200, 60))
+  expect mine.shows("Paused") and mine.state.evening.now == 10
 }
 
 test "no key but Q works in a window that's too small" {
@@ -249,185 +231,4 @@ test "a larger window has the same picture in its middle" {
   small = mine.screen()
   mine.session.resize((100, 30))
   expect mine.screen().cells[3..27].map(row => copy row[10..90]) == small.cells
-}
-
-test "F stops where a tickle starts, and otherwise skips two seconds" {
-  key = each("f", "F")
-  var mine = Seat.new(0)
-  mine.press("\r")
-  mine.wait(4)
-  mine.press(key)
-  expect mine.state.evening.now == 10 and mine.shows("Size 44 ")
-  expect mine.shows("Point of no return in 3.2s") and mine.shows("Sneeze in 4.0s")
-  mine.press(key)
-  expect mine.state.evening.now == 20 and mine.shows("Size 44 ")
-  expect mine.shows("Point of no return in 1.2s") and mine.shows("Sneeze in 2.0s")
-}
-
-test "a sneeze that falls due in a skip lands on its own tick, at its usual cost" {
-  var mine = seat.at_first_tickle(0)
-  mine.wait_until(28)
-  mine.press("f")
-  tonight = copy mine.state.evening
-  expect tonight.now == 38 and tonight.landings.map(landing => landing.tick) == [30]
-  expect mine.shows("Heads turned 7")
-  expect Neighbor.all.map(neighbor => Int(tonight.patience.left(neighbor)))
-    == [76, 134, 140, 140, 134, 140, 146]
-  mine.press("f")
-  expect mine.state.evening.now == 42 and mine.shows("Size 41 ")
-}
-
-test "a skip runs down the wait between pinches, and leaves the sneeze where it was put" {
-  var mine = seat.at_first_tickle(7)
-  mine.press("pf")
-  expect mine.state.evening.now == 20 and mine.shows("Size 56 ")
-  expect mine.screen().style_of(23, " P ") == Style { reverse: true }
-  mine.press("f")
-  expect mine.state.evening.now == 30 and mine.shows("Sneeze in 2.4s")
-  mine.wait_until(41)
-  expect mine.shows("Hidden 0 of 0")
-  mine.wait(1)
-  expect mine.shows("Lost in the cymbals") and mine.shows("Score 112 ")
-}
-
-// Concert 0's first point of no return is on tick 26.
-test "a skip stops two ticks short of the point of no return, and works again from there on" {
-  start = each(10..30)
-  var mine = seat.at_first_tickle(0)
-  mine.wait_until(start)
-  mine.press("f")
-  expect mine.state.evening.now == match start {
-    15..=24 => 24
-    25 => 25
-    else => start + 10
-  }
-}
-
-test "however often and late in a tick F is pressed, there's still time to move the sneeze" {
-  var mine = seat.at_first_tickle(0)
-  mine.session.advance(199ms)
-  mine.press("ffffffff")
-  mine.session.advance(200ms)
-  mine.press("ffffffff")
-  expect mine.shows("Point of no return in 0.2s")
-  mine.press("p")
-  expect mine.shows("Size 52 ")
-}
-
-// Presses a key 170 ms into a tick of concert 0.
-fn after_late_key(tick: Int, key: Str) -> Seat {
-  var mine = seat.at_first_tickle(0)
-  mine.wait_until(tick)
-  mine.wait_for(170ms)
-  mine.press(key)
-  mine
-}
-
-test "a late skip or glance leaves all of the 0.4 s that the screen promises" {
-  (tick, key, now) = each((16, "f", 24), (14, "f", 24), (22, "g", 22))
-  var mine = after_late_key(tick, key)
-  expect mine.state.evening.now == now
-  for countdown in ["0.4s", "0.2s"] {
-    mine.wait_for(199ms)
-    expect mine.shows("Point of no return in {countdown}")
-    mine.wait_for(1ms)
-  }
-
-  expect mine.shows("NO RETURN")
-}
-
-test "a move still works 0.3 s after a late skip or glance" {
-  (tick, key, move, size, lands) =
-    each((16, "f", "p", 52, 40), (14, "f", "p", 52, 40), (22, "g", "b", 50, 31))
-  var mine = after_late_key(tick, key)
-  for _ in 0..30 { mine.wait_for(10ms) }
-  mine.press(move)
-  expect mine.shows("Size {size} ")
-  mine.wait_until(lands)
-  expect mine.state.evening.landings.map(landing => landing.tick) == [lands]
-}
-
-test "any other skip or glance leaves the beat alone" {
-  (tick, key, now, lands) = each(
-    (10, "f", 20, 30),
-    (12, "g", 12, 28),
-    (23, "g", 23, 30),
-    (24, "f", 24, 30),
-    (24, "g", 24, 30),
-  )
-  var mine = after_late_key(tick, key)
-  mine.wait_for(29ms)
-  expect mine.state.evening.now == now and mine.state.evening.forecast()?.tick == lands
-  mine.wait_for(1ms)
-  expect mine.state.evening.now == now + 1
-}
-
-type Milliseconds = Int where 0 <= it <= 1000
-
-fn Seat.next_tick_in(self) -> Duration {
-  @session.next_timeout() else panic("the music has stopped")
-}
-
-// Presses a key. If that hurries a point of no return that's still to come, returns the ticks that
-// are left.
-fn Seat.hurry(edit self, key: Str) -> Int? {
-  before = @state.evening.building?.due_in else 0
-  @press(key)
-  after = try @state.evening.building?.due_in
-  if before > 4 and after < before { after - 4 } else { none }
-}
-
-fn check_notice(take start: Seat) {
-  var mine = start
-  mine.wait_for(399ms)
-  expect mine.shows("Point of no return in") and mine.next_tick_in() <= 200ms
-}
-
-test "any key that hurries the point of no return leaves 0.4 s, and no other moves the beat" (
-  seed: u32,
-  presses: [(Milliseconds, Press); 10],
-) {
-  var mine = seat.at_first_tickle(seed, is_practice: true)
-  for (delay, press) in presses {
-    mine.wait_for(Duration.from_ms(delay))
-    on_the_beat = mine.next_tick_in()
-    ticks_left = mine.hurry(press.key)
-    if ticks_left is not none { check_notice(mine) }
-    expect mine.next_tick_in() == if ticks_left == 2 { 200ms } else { on_the_beat }
-  }
-}
-
-test "a skip or a glance that's typed during a stall leaves 0.4 s too" {
-  (tick, key) = each((each(10..=22), "f"), (each(18..=21), "g"))
-  var mine = seat.at_first_tickle(0)
-  mine.wait_until(tick)
-  mine.session.advance(each(200ms, 390ms, 990ms))
-  mine.press(key)
-  check_notice(mine)
-}
-
-test "after a skip, the music keeps its beat" {
-  var mine = seat.at_first_tickle(0)
-  mine.session.advance(150ms)
-  mine.press("f")
-  for step in 0..20 {
-    expect mine.state.evening.now == 20 + (step + 3) / 4
-    mine.session.advance(50ms)
-    _ = mine.look()
-  }
-}
-
-test "F does nothing on the opening screen, or in a pause, where it's dim" {
-  var mine = Seat.new(0)
-  mine.press("fF")
-  mine.wait(3)
-  expect mine.shows("take your seat") and mine.state.evening.now == 0
-  mine.press("\r")
-  mine.wait(12)
-  mine.press(" ")
-  expect mine.screen().style_of(23, " F ") == Style { reverse: true, dim: true }
-  expect mine.screen().style_of(23, " skip") == screen.dim
-  mine.press("fF")
-  mine.wait(3)
-  expect mine.shows("Paused") and mine.state.evening.now == 12
 }

@@ -1,5 +1,5 @@
-// These tests run the whole program in terminal windows, on a simulated machine whose files they
-// change while it runs.
+// These tests run the whole program on a simulated machine, mostly in terminal windows, and change
+// its files while it runs.
 import file_details
 import io
 import tasks

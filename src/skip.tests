@@ -1,12 +1,83 @@
-// Skipping never changes an evening.
+// Where a skip stops, and that skipping never changes an evening.
+import extra/tui { Style }
+import ./app { App, Phase }
 import ./best_file
 import ./evening { Landing }
+import ./hall { Neighbor }
 import ./keyboard { Press }
 import ./patience { Patience }
+import ./screen
 import ./seat { Seat }
-import ./sneeze { Sneeze }
+import ./sneeze { Move, Sneeze }
 
 with Fs, Disk, FileInfo, FileControl = best_file.disk_with_home()
+
+test "F stops where a tickle starts, and otherwise skips two seconds" {
+  key = each("f", "F")
+  var mine = Seat.new(0)
+  mine.press("\r")
+  mine.wait(4)
+  mine.press(key)
+  expect mine.state.evening.now == 10 and mine.shows("Size 44 ")
+  expect mine.shows("Point of no return in 3.2s") and mine.shows("Sneeze in 4.0s")
+  mine.press(key)
+  expect mine.state.evening.now == 20 and mine.shows("Size 44 ")
+  expect mine.shows("Point of no return in 1.2s") and mine.shows("Sneeze in 2.0s")
+}
+
+test "a sneeze that falls due in a skip lands on its own tick, at its usual cost" {
+  var mine = seat.at_first_tickle(0)
+  mine.wait_until(28)
+  mine.press("f")
+  tonight = copy mine.state.evening
+  expect tonight.now == 38 and tonight.landings.map(landing => landing.tick) == [30]
+  expect mine.shows("Heads turned 7")
+  expect Neighbor.all.map(neighbor => Int(tonight.patience.left(neighbor)))
+    == [76, 134, 140, 140, 134, 140, 146]
+  mine.press("f")
+  expect mine.state.evening.now == 42 and mine.shows("Size 41 ")
+}
+
+test "a skip runs down the wait between pinches, and leaves the sneeze where it was put" {
+  var mine = seat.at_first_tickle(7)
+  mine.press("pf")
+  expect mine.state.evening.now == 20 and mine.shows("Size 56 ")
+  expect mine.screen().style_of(23, " P ") == Style { reverse: true }
+  mine.press("f")
+  expect mine.state.evening.now == 30 and mine.shows("Sneeze in 2.4s")
+  mine.wait_until(41)
+  expect mine.shows("Hidden 0 of 0")
+  mine.wait(1)
+  expect mine.shows("Lost in the cymbals") and mine.shows("Score 112 ")
+}
+
+// Concert 0's first point of no return is on tick 26.
+test "a skip stops two ticks short of the point of no return, and works again from there on" {
+  start = each(10..30)
+  var mine = seat.at_first_tickle(0)
+  mine.wait_until(start)
+  mine.press("f")
+  expect mine.state.evening.now == match start {
+    15..=24 => 24
+    25 => 25
+    else => start + 10
+  }
+}
+
+test "F does nothing on the opening screen, or in a pause, where it's dim" {
+  var mine = Seat.new(0)
+  mine.press("fF")
+  mine.wait(3)
+  expect mine.shows("take your seat") and mine.state.evening.now == 0
+  mine.press("\r")
+  mine.wait(12)
+  mine.press(" ")
+  expect mine.screen().style_of(23, " F ") == Style { reverse: true, dim: true }
+  expect mine.screen().style_of(23, " skip") == screen.dim
+  mine.press("fF")
+  mine.wait(3)
+  expect mine.shows("Paused") and mine.state.evening.now == 12
+}
 
 test "a skip while the usher is on his way brings the chart, and saves nothing" {
   var mine = seat.at_first_tickle(0, best_file: best_file.path)
