@@ -10,7 +10,7 @@ test "a stall costs one tick, so the point of no return can't go by unseen" {
   expect mine.state.evening.now == 11
 }
 
-test "pressing keys neither hurries the music nor holds it up" {
+test "a key that's held for a tickle's first second lets the usual five ticks pass" {
   var mine = seat.at_first_tickle(1)
   keys = each("p", "b", "g", "\r", "x")
   for _ in 0..20 {
@@ -21,7 +21,7 @@ test "pressing keys neither hurries the music nor holds it up" {
   expect mine.state.evening.now == 15
 }
 
-test "after a skip, the music keeps its beat" {
+test "after a skip that leaves more than 0.4 s of notice, the music keeps its beat" {
   var mine = seat.at_first_tickle(0)
   mine.session.advance(150ms)
   mine.press("f")

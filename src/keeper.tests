@@ -12,10 +12,13 @@ with Fs, Disk, FileInfo, FileControl = best_file.disk_with_home()
 
 fn saved() -> Best? { best.look_up(best_file.path).best }
 
+// More good sneezes than any concert has.
+const every_sneeze = Int.max_value()
+
 // Plays concert 7 almost to its end: well for this many sneezes, and then not at all.
 fn before_chart(
   is_practice: Bool = false,
-  good_sneezes: Int = 99,
+  good_sneezes: Int = every_sneeze,
   ticks_left: Int = 1,
   file: Path? = best_file.path,
 ) -> Seat {
@@ -101,7 +104,7 @@ test "a tie or a higher score stands, even if another window saved it during the
 
 test "being shown out doesn't count, and nor does practice" {
   is_practice = each(false, true)
-  var mine = before_chart(is_practice, good_sneezes: if is_practice { 99 } else { 2 })
+  var mine = before_chart(is_practice, good_sneezes: if is_practice { every_sneeze } else { 2 })
   has_best = each(false, true)
   if has_best { best_file.write(record(1, 3)) }
   changes = Fs.changes_tried
@@ -126,7 +129,7 @@ test "leaving on the last tick saves nothing" {
 
 test "with a file that isn't understood, every chart says that scores can't be saved" {
   best_file.write("banana")
-  var mine = before_chart(each(false, true), good_sneezes: each(0, 99))
+  var mine = before_chart(each(false, true), good_sneezes: each(0, every_sneeze))
   expect last_tick(edit mine).ends_with("core {mine.state.evening.score()}")
   expect mine.shows("Scores can't be saved: ~/.hold-that-sneeze isn't understood")
   expect best_file.holds("banana")
@@ -164,7 +167,7 @@ test "whatever keeps the best from being read, the opening screen and every char
     (best_file.write(`{"score":900}`), not_understood),
     (best_file.write(`{"score":900,"concert":3}`.pad_end(5000)), not_understood),
   )
-  (is_practice, good_sneezes) = each((false, 99), (false, 0), (true, 99))
+  (is_practice, good_sneezes) = each((false, every_sneeze), (false, 0), (true, every_sneeze))
   changes = Fs.changes_tried
 
   var arriving = Seat.new(u32.max_value(), is_practice, file)
@@ -223,7 +226,7 @@ fn check_sitting(first_concert: u32, rounds: [Round]) {
   var mine = Seat.new(first_concert, best_file: best_file.path), counted = List<Best>()
   for index, round in rounds {
     mine.press(if round.is_replay and index > 0 { "r" } else { "\r" })
-    play_on(edit mine, if round.plays_well { 99 } else { 0 }, 1)
+    play_on(edit mine, if round.plays_well { every_sneeze } else { 0 }, 1)
     own = Best { score: mine.state.evening.score(), concert: mine.state.seed }
     counts = mine.state.evening.complainer() is none
     is_my_highest = counts and counted.all(earlier => beats(own, earlier))

@@ -116,11 +116,6 @@ pub fn Sneeze.attempt(edit self, move: Move) -> Refusal? {
   claim if (old self).no_return_in() <= 0 { self == old self }
   claim if self != old self { @no_return_in() >= 2 }
 
-  // Until then, a sneeze with room to grow can always be put off.
-  claim if move is :breathe and (old self).no_return_in() > 0 and old @size + 6 <= 96 {
-    result is none
-  }
-
   if @refusal(move) is some(reason) { return reason }
   @due_in += move.shift
   @size += move.growth
