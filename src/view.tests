@@ -73,6 +73,18 @@ test "each key does what the screen advertises" {
   expect mine.shows("Sneeze in {paint.seconds(before.due_in + shift)}")
 }
 
+test "README.md's first sneeze scores 112, whenever P comes in the countdown" {
+  var mine = seat.at_first_tickle(7)
+  mine.wait(each(0..18))
+  expect mine.shows("Size 48 ") and mine.shows("heads will turn")
+  expect mine.shows("Point of no return in")
+  mine.press("p")
+  expect mine.shows("Size 56 ") and mine.shows("hidden by the cymbals")
+  expect mine.shows("This sneeze +112 ")
+  mine.wait_until(42)
+  expect mine.shows("Lost in the cymbals") and mine.shows("Score 112 ")
+}
+
 test "a move that's refused says why" {
   (keys, reason) =
     each(("pp", "still pinching"), ("bbbbbbbbbbbbbbb", "too big"), ("gggggggggg", "any sooner"))
