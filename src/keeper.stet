@@ -84,6 +84,9 @@ pub fn Keeper.save_at_chart(edit self, state: App) {
 // Makes a last try at a score that's waiting, and tells the player if it's lost. Call it once the
 // terminal has been put back.
 pub fn Keeper.save_before_leaving(edit self) {
+  claim before best.submit(_, sent) { old @waiting == sent }
+  claim if @waiting is some(kept) { old @waiting == kept }
+
   entry = @waiting else return
 
   // The terminal is back to normal, so a second Ctrl-C would cut this short without a word.
